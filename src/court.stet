@@ -1,0 +1,252 @@
+// One court of the jam: where everyone is, and how camels and traffic move.
+import ./grid { Heading, Tile, distance }
+
+pub type Vehicle = lorry | taxi | coach
+
+// A straight line of vehicles, one to a tile, that runs back from its head.
+pub data Queue { vehicle: Vehicle, head: Tile, heading: Heading, length: Int } where length >= 1
+
+pub fn Queue.tail(self) -> Tile { @head.toward(@heading, 1 - @length) }
+
+// The tile that the queue would roll onto next.
+pub fn Queue.ahead(self) -> Tile { @head.toward(@heading) }
+
+pub fn Queue.tiles(self) -> List<Tile> {
+  List.filled_by(@length, back => @head.toward(@heading, -back))
+}
+
+pub fn Queue.covers(self, tile: Tile) -> Bool {
+  claim result == is_under(tile, self)
+
+  match @heading {
+    :north => tile.x == @head.x and 0 <= tile.y - @head.y < @length
+    :east => tile.y == @head.y and 0 <= @head.x - tile.x < @length
+    :south => tile.x == @head.x and 0 <= @head.y - tile.y < @length
+    :west => tile.y == @head.y and 0 <= tile.x - @head.x < @length
+  }
+}
+
+// For claims, a queue is the rectangle between its head and its tail.
+spec fn left(q: Queue) -> Int {
+  q.head.x - if q.heading is :east { q.length - 1 } else { 0 }
+}
+
+spec fn right(q: Queue) -> Int {
+  q.head.x + if q.heading is :west { q.length - 1 } else { 0 }
+}
+
+spec fn top(q: Queue) -> Int {
+  q.head.y - if q.heading is :south { q.length - 1 } else { 0 }
+}
+
+spec fn bottom(q: Queue) -> Int {
+  q.head.y + if q.heading is :north { q.length - 1 } else { 0 }
+}
+
+spec fn is_under(tile: Tile, q: Queue) -> Bool {
+  left(q) <= tile.x <= right(q) and top(q) <= tile.y <= bottom(q)
+}
+
+spec fn are_apart(a: Queue, b: Queue) -> Bool {
+  right(a) < left(b) or right(b) < left(a) or bottom(a) < top(b) or bottom(b) < top(a)
+}
+
+// Whether `after` is the whole of `before`, where it was or farther along its lane.
+spec fn has_only_advanced(before: Queue, after: Queue) -> Bool {
+  spec east = after.head.x - before.head.x
+  spec south = after.head.y - before.head.y
+  after.vehicle == before.vehicle
+    and after.length == before.length
+    and after.heading == before.heading
+    and match before.heading {
+      :north => east == 0 and south <= 0
+      :east => south == 0 and east >= 0
+      :south => east == 0 and south >= 0
+      :west => south == 0 and east <= 0
+    }
+}
+
+// The walls. You come in through the west one, and the gate is in the east one.
+pub data Walls { width: Int, height: Int, entry_row: Int, gate_row: Int }
+  where width >= 1 and 0 <= entry_row < height and 0 <= gate_row < height
+
+pub fn Walls.enclose(self, tile: Tile) -> Bool { 0 <= tile.x < @width and 0 <= tile.y < @height }
+
+spec fn is_enclosed(walls: Walls, q: Queue) -> Bool {
+  0 <= left(q) and right(q) < walls.width and 0 <= top(q) and bottom(q) < walls.height
+}
+
+// The tile just inside the gate.
+pub fn Walls.threshold(self) -> Tile { Tile { x: @width - 1, y: @gate_row } }
+
+pub type Obstacle = wall | you | camel(Int) | queue(Int)
+
+// One queue's roll. Its head was at `from`.
+pub data Lurch { queue: Int, from: Tile, tiles: Int, stopped_by: Obstacle }
+
+// Camels and queues are known by their positions in these lists. Each camel starts out in front of
+// the queue that has its number.
+pub type Court {
+  pub readonly walls: Walls,
+  pub readonly you: Tile,
+  pub readonly camels: List<Tile> = [],
+  pub readonly queues: List<Queue> = [],
+}
+  // Nobody is run over or sat on.
+  claim every queue in @queues { not is_under(@you, queue) }
+  claim every queue in @queues {
+    every camel in @camels { not is_under(camel, queue) }
+  }
+  claim every i, a in @queues {
+    every j, b in @queues { i == j or are_apart(a, b) }
+  }
+  claim every i, a in @camels {
+    every j, b in @camels { i == j or a != b }
+  }
+  claim every camel in @camels { camel != @you }
+  // Nothing leaves the court.
+  claim @walls.enclose(@you)
+  claim every camel in @camels { @walls.enclose(camel) }
+  claim every queue in @queues { is_enclosed(@walls, queue) }
+
+pub fn Court.new(walls: Walls) -> Court { Court { walls, you: Tile { x: 0, y: walls.entry_row } } }
+
+spec fn is_vacant(court: Court, tile: Tile) -> Bool {
+  court.walls.enclose(tile)
+    and tile != court.you
+    and not court.camels.has(tile)
+    and every queue in court.queues { not is_under(tile, queue) }
+}
+
+// Whether every queue has something right in front of it.
+pub spec fn is_at_rest(court: Court) -> Bool {
+  every queue in court.queues { not is_vacant(court, queue.ahead()) }
+}
+
+spec fn traffic_only_advanced(before: Court, after: Court) -> Bool {
+  after.walls == before.walls
+    and after.queues.size == before.queues.size
+    and every i, queue in before.queues { has_only_advanced(queue, after.queues[i]) }
+}
+
+pub fn Court.obstacle_at(self, tile: Tile) -> Obstacle? {
+  claim (result is none) == is_vacant(self, tile)
+
+  if not @walls.enclose(tile) { return :wall }
+  if tile == @you { return :you }
+  if @camels.find(tile) is some(camel) { return :camel(camel) }
+  if @queues.find_where(queue => queue.covers(tile)) is some(queue) { return :queue(queue) }
+  none
+}
+
+pub fn Court.is_free(self, tile: Tile) -> Bool { @obstacle_at(tile) is none }
+
+spec fn fits(court: Court, queue: Queue) -> Bool {
+  is_enclosed(court.walls, queue)
+    and not is_under(court.you, queue)
+    and (every camel in court.camels { not is_under(camel, queue) })
+    and every other in court.queues { are_apart(other, queue) }
+}
+
+fn Court.has_room_for(self, queue: Queue) -> Bool {
+  claim if result { fits(self, queue) }
+
+  if not @is_free(queue.head) { return false }
+  for back in 1..queue.length {
+    invariant fits(self, Queue { ..queue, length: back })
+
+    if not @is_free(queue.head.toward(queue.heading, -back)) { return false }
+  }
+
+  true
+}
+
+// Adds a queue, and the camel that holds it up. Returns false if there's no room for them.
+pub fn Court.add_queue(edit self, queue: Queue) -> Bool {
+  claim if result {
+    @queues == old @queues + [queue] and @camels == old @camels + [queue.ahead()]
+  }
+
+  claim if not result { self == old self }
+
+  if not @is_free(queue.ahead()) or not @has_room_for(queue) { return false }
+  @queues.push(queue)
+  @camels.push(queue.ahead())
+  true
+}
+
+// Rolls one queue as far as it can go. Returns none if it can't move.
+fn Court.roll(edit self, queue: Int) -> Lurch? {
+  claim @you == old @you and @camels == old @camels and traffic_only_advanced(old self, self)
+
+  from = @queues[queue].head
+  var tiles = 0
+  loop {
+    ahead = @queues[queue].ahead()
+    if @obstacle_at(ahead) is some(stopped_by) {
+      return if tiles == 0 { none } else { Lurch { queue, from, tiles, stopped_by } }
+    }
+
+    @queues[queue].head = ahead
+    tiles += 1
+  }
+}
+
+// Lets the traffic roll, a queue at a time, until none of it can. One lurch may set off others.
+fn Court.settle(edit self) -> List<Lurch> {
+  claim @you == old @you and @camels == old @camels and traffic_only_advanced(old self, self)
+  claim is_at_rest(self)
+
+  var lurches = List<Lurch>()
+  while @queues.find_where(queue => @is_free(queue.ahead())) is some(loose) {
+    if @roll(loose) is some(lurch) { lurches.push(lurch) }
+  }
+
+  lurches
+}
+
+// Takes you one step, which frees any traffic that you were holding up. Fails with what's in the
+// way.
+pub fn Court.step(edit self, heading: Heading) -> List<Lurch> {
+  claim succeeds == is_vacant(old self, (old @you).toward(heading))
+  claim if fails { self == old self }
+  claim if succeeds { @you == (old @you).toward(heading) and is_at_rest(self) }
+  claim @camels == old @camels and traffic_only_advanced(old self, self)
+
+  next = @you.toward(heading)
+  if @obstacle_at(next) is some(obstacle) { fail obstacle }
+  @you = next
+  @settle()
+}
+
+// The tile that a camel would step onto for a date. It's none unless you're two tiles away in a
+// straight line, with nothing between.
+pub fn Court.landing(self, camel: Int) -> Tile? {
+  seat = try @camels.get(camel)
+  between = seat.toward(try seat.heading_to(@you, 2))
+  if @is_free(between) { between } else { none }
+}
+
+pub type OutOfReach {}
+
+// Tempts a camel one step toward you. Its own queue has right of way over any other that it frees.
+pub fn Court.tempt(edit self, camel: Int) -> List<Lurch> {
+  claim succeeds == ((old self).landing(camel) is not none)
+  claim if fails { self == old self }
+  claim if succeeds {
+    distance((old @camels)[camel], @you) == 2
+      and distance(@camels[camel], @you) == 1
+      and distance(@camels[camel], (old @camels)[camel]) == 1
+      and is_at_rest(self)
+  }
+
+  claim @camels.size == (old @camels).size
+  claim every other, seat in old @camels { other == camel or @camels[other] == seat }
+  claim @you == old @you and traffic_only_advanced(old self, self)
+
+  landing = @landing(camel) else fail OutOfReach {}
+  @camels[camel] = landing
+  var lurches = List<Lurch>()
+  if @roll(camel) is some(lurch) { lurches.push(lurch) }
+  lurches + @settle()
+}
