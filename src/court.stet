@@ -250,3 +250,6 @@ pub fn Court.tempt(edit self, camel: Int) -> List<Lurch> {
   if @roll(camel) is some(lurch) { lurches.push(lurch) }
   lurches + @settle()
 }
+
+// Whether a queue is waiting for you to get out of its way.
+pub fn Court.is_held_up_by_you(self) -> Bool { @queues.any(queue => queue.ahead() == @you) }
