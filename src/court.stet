@@ -253,3 +253,10 @@ pub fn Court.tempt(edit self, camel: Int) -> List<Lurch> {
 
 // Whether a queue is waiting for you to get out of its way.
 pub fn Court.is_held_up_by_you(self) -> Bool { @queues.any(queue => queue.ahead() == @you) }
+
+// The same court with you on another tile. This lets a search skip the steps of a walk.
+pub fn Court.with_you_at(self, tile: Tile) -> Court {
+  require tile == @you or @is_free(tile)
+
+  Court { ..self, you: tile }
+}

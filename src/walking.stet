@@ -44,6 +44,12 @@ pub fn Reach.has(self, tile: Tile) -> Bool {
   @walls.enclose(tile) and @marks[index_of(tile, @walls)] is :here | :begin(_)
 }
 
+// The first of its tiles in reading order, which is the same wherever in it you stand.
+pub fn Reach.corner(self) -> Tile {
+  index = @marks.find_where(mark => mark is :here | :begin(_)) else panic("you stand somewhere")
+  Tile { x: index % @walls.width, y: index / @walls.width }
+}
+
 // It's none if you're there already, or can't get there.
 fn Reach.first_step_to(self, tile: Tile) -> Heading? {
   if @walls.enclose(tile) and @marks[index_of(tile, @walls)] is :begin(heading) {
