@@ -2,6 +2,7 @@
 import random
 import ./court { Court, Queue, Walls }
 import ./grid { Heading, Tile }
+import ./journey { Journey, Stage }
 
 pub fn at(name: Str) -> Tile { Tile.from_name(name) else panic("not a tile") }
 
@@ -40,4 +41,10 @@ pub fn scattered_court(seed: Int) -> Court {
   }
 
   court
+}
+
+// Two courts, each walled across by one queue. From a7, one date clears the way.
+pub fn short_journey() -> Journey {
+  stage = Stage { court: court_with([lorries("c6", :south, 6)]), par: 1 }
+  Journey.new([stage, stage])
 }

@@ -1,0 +1,127 @@
+// The way from the first court to the pump, and what each move costs.
+import ./court { Court, Lurch, Obstacle }
+import ./grid { Heading, Tile }
+import ./walking { Reach, walk_toward }
+
+// A court as you find it, and the fewest dates that will get you through it.
+pub data Stage { court: Court, par: Size }
+
+// `to_gate` walks to the gate and through it, or in the last court, up to Her Majesty.
+pub type Move = step(Heading) | walk(Tile) | to_gate | offer(Int) | offer_to_majesty
+
+pub type Refusal =
+  | blocked(Obstacle)
+  | blocked_by_majesty
+  | no_way(Tile)
+  | already_there
+  | out_of_reach(Int)
+  | far_from_majesty
+  | no_dates
+  | journey_over
+
+pub type Journey {
+  pub readonly stages: List<Stage>,
+  pub readonly stage: Size = 0,
+  pub readonly court: Court,
+  pub readonly dates: Size,
+  pub readonly has_fuel: Bool = false,
+}
+  claim @stage < @stages.size
+
+pub fn Journey.new(take stages: List<Stage>) -> Journey {
+  require stages.size > 0
+  claim result.dates == (old stages).sum(stage => stage.par) + 1 and not result.has_fuel
+
+  Journey { court: stages[0].court, dates: stages.sum(stage => stage.par) + 1, stages }
+}
+
+pub fn Journey.is_in_last_court(self) -> Bool { @stage == @stages.size - 1 }
+
+fn Journey.is_on_threshold(self) -> Bool { @court.you == @court.walls.threshold() }
+
+// Her Majesty reclines in the last gate.
+pub fn Journey.is_beside_majesty(self) -> Bool { @is_in_last_court() and @is_on_threshold() }
+
+// What you can spend in this court, and still have enough for the later ones and for Her Majesty.
+// It's negative once you've spent too many.
+pub fn Journey.allowance(self) -> Int { @dates - @stages[@stage + 1..].sum(stage => stage.par) - 1 }
+
+// Makes a move and returns the lurches that it caused, or fails with a Refusal.
+pub fn Journey.make(edit self, move: Move) -> List<Lurch> {
+  claim if fails { self == old self }
+
+  // An offer costs one date, and nothing else costs any.
+  claim if succeeds {
+    @dates == old @dates - if move is :offer(_) | :offer_to_majesty { 1 } else { 0 }
+  }
+
+  // Fuel comes from a date that's given to Her Majesty, from beside her, and she never refuses one.
+  claim @has_fuel
+    == (old @has_fuel
+      or (move is :offer_to_majesty
+        and old @dates >= 1
+        and old @stage == @stages.size - 1
+        and (old @court).you
+          == Tile { x: (old @court).walls.width - 1, y: (old @court).walls.gate_row }))
+
+  // No court is skipped.
+  claim @stages == old @stages and old @stage <= @stage <= old @stage + 1
+
+  if @has_fuel { fail Refusal.journey_over }
+  match move {
+    :step(heading) => @step(heading)
+    :walk(tile) => @walk(tile)
+    :to_gate => @go_to_gate()
+    :offer(camel) => @offer(camel)
+    :offer_to_majesty => @offer_to_majesty()
+  }
+}
+
+fn Journey.step(edit self, heading: Heading) -> List<Lurch> {
+  if heading is :east and @is_on_threshold() {
+    if @is_in_last_court() { fail Refusal.blocked_by_majesty }
+    @enter_next_court()
+    return []
+  }
+
+  @court.step(heading) catch obstacle { fail Refusal.blocked(obstacle) }
+}
+
+fn Journey.walk(edit self, tile: Tile) -> List<Lurch> {
+  if tile == @court.you { fail Refusal.already_there }
+  if @court.obstacle_at(tile) is some(obstacle) { fail Refusal.blocked(obstacle) }
+  if not Reach.of(@court).has(tile) { fail Refusal.no_way(tile) }
+  walk_toward(edit @court, tile)
+}
+
+fn Journey.go_to_gate(edit self) -> List<Lurch> {
+  threshold = @court.walls.threshold()
+  if @is_beside_majesty() { fail Refusal.blocked_by_majesty }
+  if not Reach.of(@court).has(threshold) { fail Refusal.no_way(threshold) }
+  lurches = walk_toward(edit @court, threshold)
+  if @is_in_last_court() or not @is_on_threshold() { return lurches }
+  @enter_next_court()
+  []  // Whatever rolled is behind you now.
+}
+
+fn Journey.enter_next_court(edit self) {
+  require not @is_in_last_court()
+
+  @stage += 1
+  @court = @stages[@stage].court
+}
+
+fn Journey.offer(edit self, camel: Int) -> List<Lurch> {
+  if @dates == 0 { fail Refusal.no_dates }
+  lurches = @court.tempt(camel) catch _ { fail Refusal.out_of_reach(camel) }
+  @dates -= 1
+  lurches
+}
+
+fn Journey.offer_to_majesty(edit self) -> List<Lurch> {
+  if not @is_beside_majesty() { fail Refusal.far_from_majesty }
+  if @dates == 0 { fail Refusal.no_dates }
+  @dates -= 1
+  @has_fuel = true
+  []
+}
