@@ -260,3 +260,11 @@ pub fn Court.with_you_at(self, tile: Tile) -> Court {
 
   Court { ..self, you: tile }
 }
+
+// What would become of the court if this camel weren't there to hold up any traffic.
+pub fn Court.without_camel(self, camel: Int) -> Court {
+  var court = copy self
+  _ = court.camels.remove(camel)
+  _ = court.settle()
+  court
+}
