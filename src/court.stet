@@ -66,9 +66,14 @@ spec fn has_only_advanced(before: Queue, after: Queue) -> Bool {
     }
 }
 
+pub const max_side = 16  // so that a row of tiles fits in the bits of a u16
+
 // The walls. You come in through the west one, and the gate is in the east one.
 pub data Walls { width: Int, height: Int, entry_row: Int, gate_row: Int }
-  where width >= 1 and 0 <= entry_row < height and 0 <= gate_row < height
+  where 1 <= width <= max_side
+    and height <= max_side
+    and 0 <= entry_row < height
+    and 0 <= gate_row < height
 
 pub fn Walls.enclose(self, tile: Tile) -> Bool { 0 <= tile.x < @width and 0 <= tile.y < @height }
 

@@ -1,61 +1,76 @@
-// Finding your way on foot.
-import ./court { Court, Lurch, Walls }
+// Finding your way on foot. Building a court does this about a million times, so it works on bits.
+import ./court { Court, Lurch, max_side }
 import ./grid { Heading, Tile }
 
-// A tile that's open but hasn't been reached, or the first step of a shortest way to one that has.
-type Mark = blocked | open | here | begin(Heading)
+// A set of tiles, with a number for each row and a bit for each column.
+type Tiles { rows: [u16; max_side] = [0; max_side] }
+
+fn Tiles.has(self, tile: Tile) -> Bool {
+  0 <= tile.x < max_side and 0 <= tile.y < max_side and ((@rows[tile.y] >> tile.x) & 1) == 1
+}
+
+fn Tiles.flip(edit self, tile: Tile) { @rows[tile.y] ^= u16(1) << tile.x }
+
+fn only(tile: Tile) -> Tiles {
+  var tiles = Tiles {}
+  tiles.flip(tile)
+  tiles
+}
+
+// The tiles that no camel or vehicle is on.
+fn open_tiles(court: Court) -> Tiles {
+  var open = Tiles {}
+  for y in 0..court.walls.height { open.rows[y] = u16((1 << court.walls.width) - 1) }
+  for camel in court.camels { open.flip(camel) }
+  for queue in court.queues {
+    for back in 0..queue.length { open.flip(queue.head.toward(queue.heading, -back)) }
+  }
+
+  open
+}
+
+// These tiles, and the open ones that are a step from them.
+fn Tiles.spread(self, open: Tiles) -> Tiles {
+  var wider = Tiles {}
+  for y, row in @rows { wider.rows[y] = row | (row <<% 1) | (row >> 1) }
+  for y in 1..max_side { wider.rows[y] |= @rows[y - 1] }
+  for y in 1..max_side { wider.rows[y - 1] |= @rows[y] }
+  for y, row in open.rows { wider.rows[y] &= row }
+  wider
+}
 
 // Everywhere that you could walk if the traffic stayed as it is.
-pub type Reach { walls: Walls, marks: List<Mark> }
-
-fn index_of(tile: Tile, walls: Walls) -> Int { tile.y * walls.width + tile.x }
+pub type Reach { tiles: Tiles }
 
 pub fn Reach.of(court: Court) -> Reach {
-  walls = court.walls
-  var marks = List.filled(walls.width * walls.height, Mark.open)
-  for camel in court.camels { marks[index_of(camel, walls)] = :blocked }
-  for queue in court.queues {
-    for back in 0..queue.length {
-      marks[index_of(queue.head.toward(queue.heading, -back), walls)] = :blocked
-    }
+  open = open_tiles(court)
+  var tiles = only(court.you)
+  loop {
+    wider = tiles.spread(open)
+    if wider == tiles { return Reach { tiles } }
+    tiles = wider
   }
-
-  marks[index_of(court.you, walls)] = :here
-  var found = List<Tile>(), done = 0
-  found.reserve(marks.size)
-  found.push(court.you)
-  while done < found.size {
-    tile = found[done]
-    mark = marks[index_of(tile, walls)]
-    for heading in Heading.all {
-      next = tile.toward(heading)
-      if not walls.enclose(next) or marks[index_of(next, walls)] is not :open { continue }
-      marks[index_of(next, walls)] = if mark is :here { :begin(heading) } else { mark }
-      found.push(next)
-    }
-
-    done += 1
-  }
-
-  Reach { walls, marks }
 }
 
-pub fn Reach.has(self, tile: Tile) -> Bool {
-  @walls.enclose(tile) and @marks[index_of(tile, @walls)] is :here | :begin(_)
-}
+pub fn Reach.has(self, tile: Tile) -> Bool { @tiles.has(tile) }
 
 // The first of its tiles in reading order, which is the same wherever in it you stand.
 pub fn Reach.corner(self) -> Tile {
-  index = @marks.find_where(mark => mark is :here | :begin(_)) else panic("you stand somewhere")
-  Tile { x: index % @walls.width, y: index / @walls.width }
+  y = @tiles.rows.find_where(row => row != 0) else panic("you stand somewhere")
+  Tile { x: @tiles.rows[y].trailing_zeros(), y }
 }
 
-// It's none if you're there already, or can't get there.
-fn Reach.first_step_to(self, tile: Tile) -> Heading? {
-  if @walls.enclose(tile) and @marks[index_of(tile, @walls)] is :begin(heading) {
-    heading
-  } else {
-    none
+// The first step of a shortest way. It's none if you're there already, or can't get there.
+fn first_step(court: Court, target: Tile) -> Heading? {
+  if target == court.you or not Reach.of(court).has(target) { return none }
+  open = open_tiles(court)
+  var near = only(target)
+  loop {
+    for heading in Heading.all {
+      if near.has(court.you.toward(heading)) { return heading }
+    }
+
+    near = near.spread(open)
   }
 }
 
@@ -63,7 +78,7 @@ fn Reach.first_step_to(self, tile: Tile) -> Heading? {
 // holding up may cut you off, so this looks again after each step.
 pub fn walk_toward(edit court: Court, target: Tile) -> List<Lurch> {
   var lurches = List<Lurch>()
-  while Reach.of(court).first_step_to(target) is some(heading) {
+  while first_step(court, target) is some(heading) {
     lurches.append(court.step(heading) catch _ { panic("a way only crosses free tiles") })
   }
 
