@@ -1,0 +1,29 @@
+import ./fixtures { at, short_journey }
+
+test "a jam has three ever tighter courts, and leaves one date for Her Majesty" {
+  set_time_limit(120s)
+  jam = generate(each(0, 1, 2, 3, -1, Int.max_value(), Int.min_value()))
+  expect jam.start.stages.map(stage => (stage.court.walls.width, stage.par))
+    == [(13, 3), (11, 4), (9, 5)]
+
+  var journey = copy jam.start
+  for move in jam.solution[..jam.solution.size - 1] { _ = journey.make(move) }
+  expect journey.is_beside_majesty() and journey.dates == 1
+}
+
+test "a seed always gives the same jam, and another seed gives another" {
+  set_time_limit(120s)
+  jam = generate(7)
+  expect generate(7) == jam and generate(8) != jam
+}
+
+test "the check rejects moves that stop short, are refused or leave dates over" {
+  one_court: List<Move> = [:walk(at("a7")), :offer(0), :to_gate]
+  to_the_pump = one_court + one_court
+  expect is_solution(short_journey(), to_the_pump + [Move.offer_to_majesty])
+  expect not is_solution(short_journey(), to_the_pump)
+  expect not is_solution(short_journey(), to_the_pump + [Move.offer(0), Move.offer_to_majesty])
+
+  generous = Journey.new(short_journey().stages.map(stage => Stage { ..stage, par: 2 }))
+  expect not is_solution(generous, to_the_pump + [Move.offer_to_majesty])
+}
