@@ -20,7 +20,7 @@ pub type Refusal =
   | journey_over
 
 pub type Journey {
-  pub readonly stages: List<Stage>,
+  pub readonly stages: Frozen<List<Stage>>,  // shared with the journeys that are kept for undo
   pub readonly stage: Size = 0,
   pub readonly court: Court,
   pub readonly dates: Size,
@@ -32,7 +32,11 @@ pub fn Journey.new(take stages: List<Stage>) -> Journey {
   require stages.size > 0
   claim result.dates == (old stages).sum(stage => stage.par) + 1 and not result.has_fuel
 
-  Journey { court: stages[0].court, dates: stages.sum(stage => stage.par) + 1, stages }
+  Journey {
+    court: stages[0].court,
+    dates: stages.sum(stage => stage.par) + 1,
+    stages: Frozen.of(stages),
+  }
 }
 
 pub fn Journey.is_in_last_court(self) -> Bool { @stage == @stages.size - 1 }

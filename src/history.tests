@@ -1,0 +1,35 @@
+import ./fixtures { at, short_journey }
+
+const through_a_court: List<Move> = [:walk(at("a7")), :offer(0), :to_gate]
+
+test "undo goes back through the victory, the gates and every date" {
+  var history = History.new(short_journey()), seen = List<History>()
+  for move in through_a_court + through_a_court + [Move.offer_to_majesty] {
+    seen.push(history)
+    _ = history.make(move)
+  }
+
+  expect history.now.has_fuel
+
+  count = each(1..=7)
+  expect history.undo(count) and history == seen[7 - count]
+}
+
+test "you can't take back more moves than you made, and a refusal isn't one" {
+  var history = History.new(short_journey())
+  _ = history.make(:step(:north))
+  expect history.make(:step(:west)) fails _
+  expect not history.undo(each(2, 0, -1, Int.max_value()))
+}
+
+test "a restart goes back to this court's entrance, and can be taken back" {
+  var history = History.new(short_journey())
+  for move in through_a_court { _ = history.make(move) }
+  arrival = copy history.now
+  for move in through_a_court { _ = history.make(move) }
+  before = copy history
+
+  history.restart()
+  expect history.now == arrival
+  expect history.undo(1) and history == before
+}
