@@ -42,6 +42,18 @@ pub fn camel_name(stage: Int, camel: Int) -> Text {
   "{household.ranks[camel % household.ranks.size]} {household.names[camel]}"
 }
 
+// The camel that a lower-case word stands for, whether it's a letter or a name.
+pub fn camel_called(word: Str) -> Int? {
+  if word.bytes is [letter] and letter is 'a'..='z' { return Int(letter) - Int('a') }
+  for household in households {
+    if household.names.find_where(name => name.lower_ascii() == word) is some(camel) {
+      return camel
+    }
+  }
+
+  none
+}
+
 pub table plural(vehicle: Vehicle) -> Str {
   :lorry => "lorries"
   :taxi  => "taxis"

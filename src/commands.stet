@@ -1,0 +1,78 @@
+// Reads a line of commands.
+import ./grid { Heading, Tile }
+import ./journey { Move }
+import ./titles
+
+// `offer_nearby` is an offer that names nobody.
+pub type Command = move(Move) | offer_nearby | undo(Int) | restart | look | help | quit
+
+pub data UnknownWord { word: Text }
+
+const separators = ascii_set(" \t,;")
+
+// Words that may be put in to make a sentence, as in "offer a date to Apricot".
+const padding = ["go", "walk", "to", "the", "then", "and", "date"]
+
+table command_for(word: Str) -> Command? {
+  "gate" or "pump" or "g" => :move(:to_gate)
+  "restart" or "r"        => :restart
+  "look" or "map" or "l"  => :look
+  "help" or "?"           => :help
+  "quit" or "q"           => :quit
+  else                    => none
+}
+
+pub fn parse(line: Str) -> List<Command> {
+  var words = Deque<Text>()
+  for word in line.lower_ascii().split_in(separators) {
+    if word == "date" and words.last() == "a" { _ = words.pop_back() }  // That wasn't camel A.
+    if not word.is_empty() and not padding.has(word) { words.push_back(word) }
+  }
+
+  var commands = List<Command>()
+  while words.pop_front() is some(word) {
+    if word is "offer" | "o" {
+      commands.push(take_offer(edit words))
+    } else if word is "undo" | "u" {
+      count = words.first()?.to_int()
+      if count is not none { _ = words.pop_front() }
+      commands.push(:undo(count else 1))
+    } else if command_for(word) is some(command) {
+      commands.push(command)
+    } else if Tile.from_name(word) is some(tile) {
+      commands.push(:move(:walk(tile)))
+    } else {
+      headings = steps_in(word) else fail UnknownWord { word }
+      for heading in headings { commands.push(:move(:step(heading))) }
+    }
+  }
+
+  commands
+}
+
+// Takes the words after "offer" that say who gets the date, if there are any.
+fn take_offer(edit words: Deque<Text>) -> Command {
+  if words.first() is some(word) and titles.camel_called(word) is some(camel) {
+    _ = words.pop_front()
+    return :move(:offer(camel))
+  }
+
+  var command = Command.offer_nearby
+  while words.first() is some("her" | "majesty") {
+    _ = words.pop_front()
+    command = :move(:offer_to_majesty)
+  }
+
+  command
+}
+
+// Reads a heading such as "north", or a run of initials such as "nne".
+fn steps_in(word: Str) -> List<Heading>? {
+  if Heading.from_name(word) is some(heading) { return [heading] }
+  var headings = List<Heading>()
+  for letter in word.bytes {
+    headings.push(try Heading.all.first_where(heading => heading.name[0] == letter))
+  }
+
+  headings
+}

@@ -1,0 +1,30 @@
+import ./fixtures { at }
+
+fn moves(list: [Move]) -> List<Command> { list.map(move => Command.move(move)) }
+
+test "steps and walks" {
+  expect parse("nnE, south") == moves([:step(:north), :step(:north), :step(:east), :step(:south)])
+  expect parse("go to e4 then the gate") == moves([:walk(at("e4")), :to_gate])
+  expect parse(each("", " \t,")).is_empty()
+}
+
+test "an offer may name a camel, Her Majesty or nobody" {
+  expect parse(each("offer A", "o a", "offer a date to Apricot", "offer a date to a"))
+    == moves([:offer(0)])
+  expect parse("offer e e") == moves([:offer(4), :step(:east)])
+  expect parse(each("offer majesty", "offer Her Majesty a date")) == moves([:offer_to_majesty])
+  expect parse(each("offer", "offer a date")) == [Command.offer_nearby]
+  expect parse("o c4") == [Command.offer_nearby, Command.move(:walk(at("c4")))]
+}
+
+test "undo may have a count" {
+  expect parse("u undo 12 look") == [Command.undo(1), Command.undo(12), Command.look]
+}
+
+test "one unknown word spoils the line" {
+  expect parse("n dance e") fails UnknownWord { word: "dance" }
+}
+
+test "any line is either read or refused" (line: Text) {
+  _ = parse(line) catch UnknownWord(_) { return }
+}
