@@ -1,8 +1,11 @@
 // The command itself, which is the only part that reads or prints.
 import cli
+import io
 import system
+import ./game { Game, paragraph }
 import ./jam
 import ./mosaic { Paint }
+import ./narrator
 
 // Cross the greatest traffic jam in the desert, by tempting camels with dates.
 data Options {
@@ -21,12 +24,25 @@ fn choose_paint(options: Options) -> Paint {
   if options.colour or (is_welcome and not options.plain) { :coloured } else { :plain }
 }
 
+fn print_all(lines: [Text]) {
+  for line in lines { Console.print(line) }
+}
+
 fn main() -> u8 {
   options = cli.read<Options>("majesty") catch e { return cli.report(e) }
   seed = options.seed else Random.below(drawn_seeds)
-  Console.print("HER MAJESTY BLOCKS THE PUMP, jam {seed}")
-  for line in mosaic.draw(jam.generate(seed).start, [], choose_paint(options)) {
-    Console.print(line)
+
+  // The opening comes first, so that there's something to read while the jam is built.
+  Console.print("HER MAJESTY BLOCKS THE PUMP (jam {seed})")
+  for text in narrator.opening { print_all(paragraph(text)) }
+  var game = Game.new(jam.generate(seed).start, seed, choose_paint(options))
+  print_all(game.view())
+
+  var input = io.stdin()
+  while not game.has_quit {
+    read_line = input.read_line() catch e { return io.report(1, "majesty: {e}") }
+    line = read_line else break
+    print_all(game.respond(line.utf8_lossy()))
   }
 
   0

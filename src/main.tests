@@ -17,3 +17,13 @@ test "a bad command line is refused" with scenarios {
     expect run_command("--help").stdout.contains("SEED")
   })
 }
+
+test "the game reads lines until it's told to quit, whatever bytes they hold" with scenarios {
+  with_game(() => {
+    played = run_command("3", input: concat([[0xff], "\r\nundo\r\nquit\nhelp\n"]))
+    expect played.exit_code == 0 and played.stderr == ""
+    expect played.stdout.contains("Nobody here knows")
+      and played.stdout.contains("nothing to take back")
+    expect played.stdout.ends_with("tries the horn again.\n")
+  })
+}

@@ -1,0 +1,148 @@
+// Answers each line that the player types with lines to print.
+import printf
+import random { Rng }
+import unicode
+import unicode/wrapping
+import ./commands { Command }
+import ./court { Lurch }
+import ./herald
+import ./history { History }
+import ./journey { Journey, Move }
+import ./mosaic { Paint }
+import ./narrator
+
+const page_width = 79.0
+
+pub type Game {
+  history: History,
+  paint: Paint,
+  rng: Rng,  // This only chooses the herald's words.
+  pub readonly has_quit: Bool = false,
+}
+
+// The answer to one line, so far. `dust` is the lurches to show on the map.
+type Reply { lines: List<Text> = [], needs_map: Bool = false, dust: List<Lurch> = [] }
+
+// The lines of a paragraph, after a blank one.
+pub fn paragraph(text: Str) -> List<Text> {
+  var lines: List<Text> = [""]
+  lines + wrapping.at_spaces(text, page_width, words => F64(unicode.display_width(words)))
+}
+
+fn Reply.say(edit self, text: Str) { @lines.append(paragraph(text)) }
+
+pub fn Game.new(start: Journey, seed: Int, paint: Paint) -> Game {
+  Game { history: History.new(start), paint, rng: random.new(seed) }
+}
+
+// The court's name and map, and the state of your pocket.
+pub fn Game.view(self, dust: [Lurch] = []) -> List<Text> {
+  journey = @history.now
+  paragraph(narrator.arrival(journey))
+    + mosaic.draw(journey, dust, @paint)
+    + paragraph(narrator.status(journey))
+}
+
+// Carries out a line's commands, up to the first that's refused.
+pub fn Game.respond(edit self, line: Str) -> List<Text> {
+  wanted = commands.parse(line) catch unknown {
+    word = printf.replace_control_chars(unknown.word.first_bytes(30))
+    return paragraph("Nobody here knows the word \"{word}\". Try help.")
+  }
+
+  var reply = Reply { needs_map: wanted.is_empty() }
+  for command in wanted {
+    if not @obey(command, edit reply) { break }
+  }
+
+  if reply.needs_map { reply.lines + @view(reply.dust) } else { reply.lines }
+}
+
+// Returns whether to go on with the rest of the line.
+fn Game.obey(edit self, command: Command, edit reply: Reply) -> Bool {
+  match command {
+    :move(move) => return @make(move, edit reply)
+    :offer_nearby => return @offer_nearby(edit reply)
+    :undo(count) => return @undo(count, edit reply)
+    :restart => {
+      @history.restart()
+      reply.say("The court is as you found it, and so is your pocket.")
+      reply.dust.clear()
+      reply.needs_map = true
+    }
+    :look => reply.needs_map = true
+    :help => for line in "\n{narrator.help}".lines() { reply.lines.push(line) }
+    :quit => {
+      @has_quit = true
+      reply.say("You take your leave. Behind you, someone tries the horn again.")
+      reply.needs_map = false
+    }
+  }
+
+  not @has_quit
+}
+
+fn Game.make(edit self, move: Move, edit reply: Reply) -> Bool {
+  stage = @history.now.stage
+  lurches = @history.make(move) catch refusal {
+    reply.say(narrator.explain(@history.now, refusal))
+    return false
+  }
+
+  journey = @history.now
+  if move is :offer(camel) {
+    reply.say(herald.announce_offer(stage, camel, edit @rng))
+    if lurches.is_empty() {
+      reply.say("No wheel turns. The chroniclers lay down their pens.")
+    }
+  }
+
+  for index, lurch in lurches {
+    reply.say(herald.proclaim(journey, lurch, index == 0, edit @rng))
+  }
+
+  reply.dust.append(lurches)
+
+  if journey.stage != stage {
+    reply.say("You pass through the gate. The walls are closer here.")
+    reply.dust.clear()
+  }
+
+  if journey.has_fuel {
+    for text in narrator.ending { reply.say(text) }
+  }
+
+  reply.needs_map = not journey.has_fuel
+  true
+}
+
+fn Game.offer_nearby(edit self, edit reply: Reply) -> Bool {
+  journey = @history.now
+  if journey.is_beside_majesty() { return @make(:offer_to_majesty, edit reply) }
+
+  camels = List
+    .filled_by(journey.court.camels.size, camel => camel)
+    .filter(camel => journey.court.landing(camel) is not none)
+  if camels is [camel] { return @make(:offer(camel), edit reply) }
+  reply.say(narrator.ask_which(camels))
+  false
+}
+
+fn Game.undo(edit self, count: Int, edit reply: Reply) -> Bool {
+  if not @history.undo(count) {
+    made = @history.past.size
+    reply.say(
+      if made == 0 {
+        "There's nothing to take back."
+      } else {
+        "You can take back from 1 to {made.with_noun("move", "moves")}."
+      }
+    )
+    return false
+  }
+
+  reply.say("By decree, {count.with_noun("move is", "moves are")} struck from the chronicles.")
+  reply.dust.clear()
+  reply.needs_map = true
+  true
+}

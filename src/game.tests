@@ -1,0 +1,71 @@
+import ./fixtures { court_with, lorries, short_journey }
+import ./journey { Stage }
+
+fn short_game() -> Game { Game.new(short_journey(), 1, :plain) }
+
+// The reply as one line, so that it doesn't matter where it was wrapped.
+fn Game.hear(edit self, line: Str) -> Text { @respond(line).join(" ") }
+
+test "a game from the first court to the pump, and back a move" {
+  var game = short_game()
+  expect game.hear("")
+    .ends_with("a4 with 3 dates: 1 for this court, 1 for later, 1 for Her Majesty.")
+  offered = game.hear("a7 offer")
+  expect offered.contains("Baron Apricot, Keeper of the Left Lane")
+    and offered.contains("one whole length south")
+  expect game.hear("gate").contains("Court 2 of 2")
+  expect game.hear("sss o a pump").ends_with("1 date. Her Majesty is waiting for your offer.")
+  expect game.hear("e").contains("Her Majesty blocks the pump")
+  expect game.hear("offer").contains("THE END")
+  expect game.hear("w").contains("already full")
+  expect game.hear("undo").ends_with("waiting for your offer.")
+}
+
+test "a refusal says what to do instead, and drops the rest of the line" {
+  var game = short_game()
+  expect game.hear("offer a n").ends_with("You could tempt it from a7.")
+  expect game.hear("offer n").contains("No such camel")
+  expect game.hear("offer, north").contains("No camel is two tiles from you")
+  expect game.hear("gate n").ends_with("no way through to g4.")
+  expect game.hear("n dance").contains("\"dance\"")
+  expect game.history.past.is_empty()
+  expect game.hear("eee n").contains("no squeezing between the lorries")
+  expect game.hear("undo 2").ends_with("from 1 to 1 move.")
+}
+
+test "an offer between two camels has to name one" {
+  court = court_with([lorries("c3", :south, 3), lorries("b6", :west, 3)])
+  var game = Game.new(Journey.new([Stage { court, par: 0 }]), 1, :plain)
+  expect game.hear("offer").ends_with("Type offer A or offer B.")
+  expect game.hear("offer b").ends_with("0 dates, too few to satisfy Her Majesty. Try undo.")
+}
+
+table Word  | text: Str {
+  north     | "n"
+  south     | "sss"
+  east      | "e"
+  stand     | "a7"
+  far       | "z99"
+  offer     | "offer"
+  offer_a   | "offer a"
+  offer_z   | "offer z"
+  majesty   | "offer majesty"
+  gate      | "gate"
+  undo      | "undo"
+  undo_some | "undo 3"
+  restart   | "restart"
+  help      | "help"
+}
+
+test "every line gets an answer that fits the page, and all can be taken back" (
+  lines: List<List<Word>>,
+) {
+  var game = short_game()
+  for words in lines {
+    reply = game.respond(words.map(word => word.text).join(" "))
+    expect reply.size > 0 and reply.all(line => line.char_count() < 80 and not line.contains("\n"))
+  }
+
+  _ = game.respond("undo {game.history.past.size}")
+  expect game.view() == short_game().view()
+}

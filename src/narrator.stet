@@ -1,0 +1,102 @@
+// The game's plain speech: its opening and ending, its help, and why a move can't be made.
+import ./court { Obstacle }
+import ./grid { Heading }
+import ./journey { Journey, Refusal }
+import ./titles
+import ./walking { Reach }
+
+pub const opening = [
+  "You enter the greatest traffic jam in the desert on foot, with an empty fuel can and a pocket of dates. Three courts lie between you and the pump, where the eldest of all camels reclines and expects your last one.",
+  "Every queue is held up by a seated camel. Stand two tiles from it, in a straight line, and offer a date. It will step toward you, and its queue will roll until something else stops it. That may well be another camel.",
+  "Type a tile such as c4 to walk there, then offer. Other words are gate, undo, help and quit.",
+]
+
+pub const help = """
+  c4           walk to that tile           n s e w   take a step, or several: nne
+  offer        hold out a date (o)         offer B   the same, to camel B
+  gate         walk on to the next court   look      show the map again (l)
+  undo         take back a move (u)        undo 5    take back five
+  restart      start this court again      quit      leave (q)
+  One line can hold several commands, as in: c4 offer gate
+
+   @  you        ∩B∩ camel B     [b][→][►] its queue, from tail to head
+   »  the gate   ∩♛∩ Her Majesty  ≈  dust, where traffic has just rolled
+  [→] a lorry    (→) a taxi      ♥→♥ a wedding coach
+
+  A camel takes a date from two tiles away, in a row or a column, if the tile
+  between is free. Her Majesty takes hers from the tile beside her. Traffic
+  rolls whenever it can, and stops short of camels, traffic, walls and you.
+  """
+
+pub const ending = [
+  "Her Majesty, Eldest of Camels, Mother of Standstills, First and Last Obstruction, opens one eye. She inspects your last date for some time. She has had better. She eats it, and moves her tail four inches, and there behind it is the nozzle.",
+  "ALL THE HORNS OF THE DESERT SOUND AS ONE! HOOOONK! Pip-pip! Ta-ran-ta-RAAA!",
+  "Your can is full. You turn to face the way you came, and feel in your empty pocket.",
+  "THE END. You may quit, or undo, for even this can be taken back.",
+]
+
+pub fn arrival(journey: Journey) -> Text {
+  "~ Court {journey.stage + 1} of {journey.stages.size}: {titles.court_name(journey.stage)} ~"
+}
+
+// Where you stand, and how your dates have to last.
+pub fn status(journey: Journey) -> Text {
+  if journey.has_fuel { return "You are at the pump, with a full can." }
+  pocket = "You are at {journey.court.you.name()} with {journey.dates.with_noun("date", "dates")}"
+  allowance = journey.allowance()
+  if allowance < 0 { return "{pocket}, too few to satisfy Her Majesty. Try undo." }
+  if journey.is_beside_majesty() { return "{pocket}. Her Majesty is waiting for your offer." }
+  later = if journey.is_in_last_court() {
+    ""
+  } else {
+    " {journey.dates - allowance - 1} for later,"
+  }
+
+  "{pocket}: {allowance} for this court,{later} 1 for Her Majesty."
+}
+
+fn describe(journey: Journey, obstacle: Obstacle) -> Text {
+  match obstacle {
+    :wall => "That's beyond the court. The wall is ancient, beautiful and solid."
+    :you => "You are there already."
+    :camel(camel) =>
+      "{titles.camel_name(journey.stage, camel)} is sitting there. {where_to_stand(journey, camel)}"
+    :queue(queue) =>
+      "There's no squeezing between the {titles.plural(journey.court.queues[queue].vehicle)}."
+  }
+}
+
+fn where_to_stand(journey: Journey, camel: Int) -> Text {
+  seat = journey.court.camels[camel]
+  reach = Reach.of(journey.court)
+  stands = Heading.all
+    .filter(heading => reach.has(seat.toward(heading)) and reach.has(seat.toward(heading, 2)))
+    .map(heading => seat.toward(heading, 2).name())
+  if stands.is_empty() { return "You can't yet get to a place to tempt it from." }
+  "You could tempt it from {stands.join(" or ")}."
+}
+
+pub fn explain(journey: Journey, refusal: Refusal) -> Text {
+  match refusal {
+    :blocked(obstacle) => describe(journey, obstacle)
+    :already_there => describe(journey, :you)
+    :blocked_by_majesty => "Her Majesty blocks the pump. She is expecting something."
+    :no_way(tile) => "There's no way through to {tile.name()}."
+    :out_of_reach(camel) if camel >= journey.court.camels.size => "No such camel holds court here."
+    :out_of_reach(camel) => "{titles.camel_name(journey.stage, camel)} needs you two tiles away, with room to step. {where_to_stand(journey, camel)}"
+    :far_from_majesty =>
+      "Her Majesty does not come to you. Stand beside her, at the end of the last court."
+    :no_dates if journey.is_beside_majesty() => "You hold out an empty hand. Her Majesty closes her eyes, and a dynasty seems to pass. Try undo."
+    :no_dates => "There's only fluff in your pocket. Try undo."
+    :journey_over => "Your can is already full. You may quit, or undo."
+  }
+}
+
+// For an offer that names nobody, when these camels are in reach, and they aren't exactly one.
+pub fn ask_which(camels: [Int]) -> Text {
+  if camels.is_empty() {
+    return "No camel is two tiles from you, with a free tile between. Name one, as in offer A, to hear where to stand."
+  }
+
+  "More than one neck is stretched toward you. Type {camels.map(camel => "offer {titles.camel_letter(camel)}").join(" or ")}."
+}
