@@ -4,7 +4,7 @@ import ./journey { Move }
 import ./titles
 
 // `offer_nearby` is an offer that names nobody.
-pub type Command = move(Move) | offer_nearby | undo(Int) | restart | look | help | quit
+pub type Command = move(Move) | offer_nearby | undo(Int) | restart | look | hint | help | quit
 
 pub data UnknownWord { word: Text }
 
@@ -17,6 +17,7 @@ table command_for(word: Str) -> Command? {
   "gate" or "pump" or "g" => :move(:to_gate)
   "restart" or "r"        => :restart
   "look" or "map" or "l"  => :look
+  "hint" or "h"           => :hint
   "help" or "?"           => :help
   "quit" or "q"           => :quit
   else                    => none
@@ -75,4 +76,17 @@ fn steps_in(word: Str) -> List<Heading>? {
   }
 
   headings
+}
+
+// What to type for these moves.
+pub fn spell(moves: [Move]) -> Text {
+  moves
+    .map(move => match move {
+      :step(heading) => "{heading.name}"
+      :walk(tile) => tile.name()
+      :to_gate => "gate"
+      :offer(camel) => "offer {titles.camel_letter(camel)}"
+      :offer_to_majesty => "offer majesty"
+    })
+    .join(" ")
 }

@@ -28,3 +28,17 @@ test "one unknown word spoils the line" {
 test "any line is either read or refused" (line: Text) {
   _ = parse(line) catch UnknownWord(_) { return }
 }
+
+test "moves read back as they were spelled" {
+  samples: List<Move> = [
+    :step(:east),
+    :walk(at("e4")),
+    :to_gate,
+    :offer(0),
+    :offer(4),
+    :offer(11),
+    :offer_to_majesty,
+  ]
+  pair: List<Move> = [samples[each(0..7)], samples[each(0..7)]]
+  expect parse(spell(pair)) == moves(pair)
+}

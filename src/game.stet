@@ -6,6 +6,7 @@ import unicode/wrapping
 import ./commands { Command }
 import ./court { Lurch }
 import ./herald
+import ./hints
 import ./history { History }
 import ./journey { Journey, Move }
 import ./mosaic { Paint }
@@ -71,6 +72,7 @@ fn Game.obey(edit self, command: Command, edit reply: Reply) -> Bool {
       reply.needs_map = true
     }
     :look => reply.needs_map = true
+    :hint => reply.say(narrator.whisper(hints.advise(@history)))
     :help => for line in "\n{narrator.help}".lines() { reply.lines.push(line) }
     :quit => {
       @has_quit = true

@@ -10,6 +10,7 @@ test "a game from the first court to the pump, and back a move" {
   var game = short_game()
   expect game.hear("")
     .ends_with("a4 with 3 dates: 1 for this court, 1 for later, 1 for Her Majesty.")
+  expect game.hear("hint").ends_with("\"a7 offer A\".")
   offered = game.hear("a7 offer")
   expect offered.contains("Baron Apricot, Keeper of the Left Lane")
     and offered.contains("one whole length south")
@@ -55,6 +56,7 @@ table Word  | text: Str {
   undo_some | "undo 3"
   restart   | "restart"
   help      | "help"
+  hint      | "hint"
 }
 
 test "every line gets an answer that fits the page, and all can be taken back" (

@@ -1,6 +1,8 @@
 // The game's plain speech: its opening and ending, its help, and why a move can't be made.
+import ./commands
 import ./court { Obstacle }
 import ./grid { Heading }
+import ./hints { Advice }
 import ./journey { Journey, Refusal }
 import ./titles
 import ./walking { Reach }
@@ -8,7 +10,7 @@ import ./walking { Reach }
 pub const opening = [
   "You enter the greatest traffic jam in the desert on foot, with an empty fuel can and a pocket of dates. Three courts lie between you and the pump, where the eldest of all camels reclines and expects your last one.",
   "Every queue is held up by a seated camel. Stand two tiles from it, in a straight line, and offer a date. It will step toward you, and its queue will roll until something else stops it. That may well be another camel.",
-  "Type a tile such as c4 to walk there, then offer. Other words are gate, undo, help and quit.",
+  "Type a tile such as c4 to walk there, then offer. Other words are gate, undo, hint, help and quit.",
 ]
 
 pub const help = """
@@ -16,7 +18,8 @@ pub const help = """
   offer        hold out a date (o)         offer B   the same, to camel B
   gate         walk on to the next court   look      show the map again (l)
   undo         take back a move (u)        undo 5    take back five
-  restart      start this court again      quit      leave (q)
+  restart      start this court again      hint      ask the way (h)
+  quit         leave (q)
   One line can hold several commands, as in: c4 offer gate
 
    @  you        ∩B∩ camel B     [b][→][►] its queue, from tail to head
@@ -99,4 +102,12 @@ pub fn ask_which(camels: [Int]) -> Text {
   }
 
   "More than one neck is stretched toward you. Type {camels.map(camel => "offer {titles.camel_letter(camel)}").join(" or ")}."
+}
+
+pub fn whisper(advice: Advice) -> Text {
+  match advice {
+    :play(moves) => "A tea seller murmurs: \"{commands.spell(moves)}\"."
+    :undo(count) => "A tea seller counts your dates and sighs: \"undo {count}\"."
+    :rest => "The tea seller has nothing more to teach you."
+  }
 }
