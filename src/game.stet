@@ -85,7 +85,7 @@ fn Game.obey(edit self, command: Command, edit reply: Reply) -> Bool {
 }
 
 fn Game.make(edit self, move: Move, edit reply: Reply) -> Bool {
-  stage = @history.now.stage
+  before = copy @history.now
   lurches = @history.make(move) catch refusal {
     reply.say(narrator.explain(@history.now, refusal))
     return false
@@ -93,19 +93,19 @@ fn Game.make(edit self, move: Move, edit reply: Reply) -> Bool {
 
   journey = @history.now
   if move is :offer(camel) {
-    reply.say(herald.announce_offer(stage, camel, edit @rng))
+    reply.say(herald.announce_offer(before.stage, camel, edit @rng))
     if lurches.is_empty() {
       reply.say("No wheel turns. The chroniclers lay down their pens.")
     }
   }
 
   for index, lurch in lurches {
-    reply.say(herald.proclaim(journey, lurch, index == 0, edit @rng))
+    reply.say(herald.proclaim(before, lurch, index == 0, edit @rng))
   }
 
   reply.dust.append(lurches)
 
-  if journey.stage != stage {
+  if journey.stage != before.stage {
     reply.say("You pass through the gate. The walls are closer here.")
     reply.dust.clear()
   }
@@ -115,7 +115,15 @@ fn Game.make(edit self, move: Move, edit reply: Reply) -> Bool {
   }
 
   reply.needs_map = not journey.has_fuel
-  true
+
+  is_cut_off = match move {
+    :walk(tile) => journey.court.you != tile
+    :to_gate => journey.stage == before.stage and not journey.is_beside_majesty()
+    :step(_) | :offer(_) | :offer_to_majesty => false
+  }
+
+  if is_cut_off { reply.say("The traffic has cut you off.") }
+  not is_cut_off
 }
 
 fn Game.offer_nearby(edit self, edit reply: Reply) -> Bool {

@@ -1,4 +1,4 @@
-import ./fixtures { court_with, lorries, short_journey }
+import ./fixtures { at, court_with, lorries, short_journey }
 import ./journey { Stage }
 
 fn short_game() -> Game { Game.new(short_journey(), 1, :plain) }
@@ -39,6 +39,25 @@ test "an offer between two camels has to name one" {
   var game = Game.new(Journey.new([Stage { court, par: 0 }]), 1, :plain)
   expect game.hear("offer").ends_with("Type offer A or offer B.")
   expect game.hear("offer b").ends_with("0 dates, too few to satisfy Her Majesty. Try undo.")
+}
+
+// You're at c5, holding up one queue, whose flank holds up another in row 2.
+fn game_in_the_road() -> Game {
+  seated = court_with([lorries("c3", :south, 3), lorries("e2", :west, 3)])
+  stage = Stage { court: seated.with_you_at(at("c5")).without_camel(1).without_camel(0), par: 0 }
+  Game.new(Journey.new([stage, stage]), 1, :plain)
+}
+
+test "a walk that traffic cuts off ends the line" {
+  var game = game_in_the_road()
+  expect game.hear("a2 n").contains("cut you off") and game.history.now.court.you == at("b5")
+}
+
+test "traffic that you free on your way out is proclaimed too" {
+  var game = game_in_the_road()
+  reply = game.hear("gate")
+  expect reply.contains("Empire of Baron Apricot") and reply.contains("Empire of Dame Barley")
+  expect reply.contains("Court 2 of 2")
 }
 
 table Word  | text: Str {

@@ -50,7 +50,8 @@ pub fn Journey.is_beside_majesty(self) -> Bool { @is_in_last_court() and @is_on_
 // It's negative once you've spent too many.
 pub fn Journey.allowance(self) -> Int { @dates - @stages[@stage + 1..].sum(stage => stage.par) - 1 }
 
-// Makes a move and returns the lurches that it caused, or fails with a Refusal.
+// Makes a move and returns the lurches that it caused in the court where it began, or fails with a
+// Refusal.
 pub fn Journey.make(edit self, move: Move) -> List<Lurch> {
   claim if fails { self == old self }
 
@@ -103,9 +104,8 @@ fn Journey.go_to_gate(edit self) -> List<Lurch> {
   if @is_beside_majesty() { fail Refusal.blocked_by_majesty }
   if not Reach.of(@court).has(threshold) { fail Refusal.no_way(threshold) }
   lurches = walk_toward(edit @court, threshold)
-  if @is_in_last_court() or not @is_on_threshold() { return lurches }
-  @enter_next_court()
-  []  // Whatever rolled is behind you now.
+  if @is_on_threshold() and not @is_in_last_court() { @enter_next_court() }
+  lurches
 }
 
 fn Journey.enter_next_court(edit self) {
