@@ -1,11 +1,10 @@
 // Answers each line that the player types with lines to print.
 import printf
-import random { Rng }
 import unicode
 import unicode/wrapping
 import ./commands { Command }
 import ./court { Lurch }
-import ./herald
+import ./herald { Herald }
 import ./hints
 import ./history { History }
 import ./journey { Journey, Move }
@@ -17,7 +16,7 @@ const page_width = 79.0
 pub type Game {
   history: History,
   paint: Paint,
-  rng: Rng,  // This only chooses the herald's words.
+  herald: Herald,
   pub readonly has_quit: Bool = false,
 }
 
@@ -33,7 +32,7 @@ pub fn paragraph(text: Str) -> List<Text> {
 fn Reply.say(edit self, text: Str) { @lines.append(paragraph(text)) }
 
 pub fn Game.new(start: Journey, seed: Int, paint: Paint) -> Game {
-  Game { history: History.new(start), paint, rng: random.new(seed) }
+  Game { history: History.new(start), paint, herald: Herald.new(seed) }
 }
 
 // The court's name and map, and the state of your pocket.
@@ -93,15 +92,13 @@ fn Game.make(edit self, move: Move, edit reply: Reply) -> Bool {
 
   journey = @history.now
   if move is :offer(camel) {
-    reply.say(herald.announce_offer(before.stage, camel, edit @rng))
+    reply.say(@herald.announce_offer(before.stage, camel))
     if lurches.is_empty() {
       reply.say("No wheel turns. The chroniclers lay down their pens.")
     }
   }
 
-  for index, lurch in lurches {
-    reply.say(herald.proclaim(before, lurch, index == 0, edit @rng))
-  }
+  for index, lurch in lurches { reply.say(@herald.proclaim(before, lurch, index == 0)) }
 
   reply.dust.append(lurches)
 

@@ -72,12 +72,23 @@ table horns(vehicle: Vehicle) -> [Str; 3] {
   :coach => ["Ta-ran-ta-RAA!", "Tootle-oo-LOO!", "Dum-dum-da-DUM!"]
 }
 
-fn one_of(choices: [Str], edit rng: Rng) -> Text { choices[rng.below(choices.size)] }
+pub type Herald { rng: Rng, uses: Map<Text, Int> = Map() }
+
+pub fn Herald.new(seed: Int) -> Herald { Herald { rng: random.new(seed) } }
+
+// Picks among the phrases that have been heard least, so that none comes round again too soon.
+fn Herald.one_of(edit self, phrases: [Str]) -> Text {
+  var shuffled = phrases.map(phrase => "{phrase}")
+  @rng.shuffle(edit shuffled)
+  phrase = copy (shuffled.min_by(each => @uses.get(each) else 0) else panic("there are phrases"))
+  @uses.increment(phrase)
+  phrase
+}
 
 // A camel's honour never changes, though its manners do.
-pub fn announce_offer(stage: Int, camel: Int, edit rng: Rng) -> Text {
+pub fn Herald.announce_offer(edit self, stage: Int, camel: Int) -> Text {
   honour = honours[(camel + 4 * stage) % honours.size]
-  "{titles.camel_name(stage, camel)}, {honour}, {one_of(manners, edit rng)}."
+  "{titles.camel_name(stage, camel)}, {honour}, {@one_of(manners)}."
 }
 
 fn realm_of(journey: Journey, queue: Int) -> Text {
@@ -96,18 +107,18 @@ fn ending(journey: Journey, lurch: Lurch) -> Text {
 }
 
 // A longer lurch gets a longer fanfare.
-pub fn proclaim(journey: Journey, lurch: Lurch, is_first: Bool, edit rng: Rng) -> Text {
+pub fn Herald.proclaim(edit self, journey: Journey, lurch: Lurch, is_first: Bool) -> Text {
   queue = journey.court.queues[lurch.queue]
-  cry = if is_first { one_of(cries, edit rng) } else { one_of(later_cries, edit rng) }
-  past = one_of(pasts, edit rng)
+  cry = if is_first { @one_of(cries) } else { @one_of(later_cries) }
+  past = @one_of(pasts)
   fall = if lurch.tiles == 1 {
-    "{one_of(small_falls, edit rng)} one whole length"
+    "{@one_of(small_falls)} one whole length"
   } else {
-    "{one_of(great_falls, edit rng)} {lurch.tiles} lengths"
+    "{@one_of(great_falls)} {lurch.tiles} lengths"
   }
 
   var text = "{cry} The {realm_of(journey, lurch.queue)}, {past}, {fall} {queue.heading.name},"
-  text.add(" and {ending(journey, lurch)}. {one_of(epitaphs(queue.vehicle), edit rng)}")
-  for _ in 0..lurch.tiles.ceil_div(2) { text.add(" {one_of(horns(queue.vehicle), edit rng)}") }
+  text.add(" and {ending(journey, lurch)}. {@one_of(epitaphs(queue.vehicle))}")
+  for _ in 0..lurch.tiles.ceil_div(2) { text.add(" {@one_of(horns(queue.vehicle))}") }
   text
 }

@@ -1,30 +1,27 @@
 import ./fixtures { at, court_with, lorries }
 import ./journey { Stage }
 
-fn proclamation(tiles: Int, stopped_by: Obstacle, seed: Int) -> Text {
+fn Herald.try_out(edit self, tiles: Int, stopped_by: Obstacle) -> Text {
   court = court_with([lorries("c3", :south, 3), lorries("d7", :west, 2)])
-  var rng = random.new(seed)
-  proclaim(
-    Journey.new([Stage { court, par: 0 }]),
-    Lurch { queue: 0, from: at("c3"), tiles, stopped_by },
-    true,
-    edit rng,
-  )
+  lurch = Lurch { queue: 0, from: at("c3"), tiles, stopped_by }
+  @proclaim(Journey.new([Stage { court, par: 0 }]), lurch, true)
 }
 
 test "however it's worded, a proclamation says who rolled, how far, and what stopped them" (
   seed: Int,
 ) {
-  text = proclamation(3, :camel(1), seed)
+  var herald = Herald.new(seed)
+  text = herald.try_out(3, :camel(1))
   expect text.contains("Lorry Empire of Baron Apricot") and text.contains("3 lengths south")
   expect text.contains("humbled before Dame Barley")
-  expect proclamation(1, :camel(0), seed)
-    .contains("one whole length south, and finds its sovereign")
-  expect proclamation(2, :you, seed).contains("your sandals")
-  expect proclamation(2, :wall, seed).contains("the wall")
-  expect proclamation(2, :queue(1), seed).contains("frontier of the Lorry Empire of Dame Barley")
+  expect herald.try_out(1, :camel(0)).contains("one whole length south, and finds its sovereign")
+  expect herald.try_out(2, :you).contains("your sandals")
+  expect herald.try_out(2, :wall).contains("the wall")
+  expect herald.try_out(2, :queue(1)).contains("frontier of the Lorry Empire of Dame Barley")
 }
 
-test "proclamations seldom repeat" {
-  expect Set.of(List.filled_by(20, seed => proclamation(3, :wall, seed))).size >= 18
+test "no cry is heard again until all have been" (seed: Int) {
+  var herald = Herald.new(seed), heard = ""
+  for _ in cries { heard.add(herald.try_out(3, :wall)) }
+  expect cries.all(cry => heard.contains(cry))
 }
