@@ -26,12 +26,12 @@ const dark_sand: u8 = 223
 const dust: u8 = 137
 
 // A camel and its queue share a colour.
-const liveries: [u8; max_queues] = [124, 26, 28, 91, 166, 30, 162, 64, 19, 94, 240, 53]
+const liveries: [u8; max_queues] = [124, 26, 28, 91, 130, 30, 162, 58, 19, 52, 240, 61]
 
 // Each court's wall alternates between two tiles.
 const wall_tiles = [
   [Patch { text: "▚▚▚", ink: 45, ground: 17 }, Patch { text: "▞▞▞", ink: 195, ground: 17 }],
-  [Patch { text: "▛▀▜", ink: 43, ground: 22 }, Patch { text: "▙▄▟", ink: 222, ground: 22 }],
+  [Patch { text: "▛▀▜", ink: 43, ground: 22 }, Patch { text: "▙▄▟", ink: 142, ground: 22 }],
   [Patch { text: "▒◆▒", ink: 220, ground: 52 }, Patch { text: "▒◇▒", ink: 209, ground: 52 }],
 ]
 
