@@ -20,7 +20,7 @@ const min_queue_length = 3
 const max_queue_length = 8
 
 // These bound the search. Changing them, like any change here, gives each seed a different jam.
-const max_attempts = 60
+const max_attempts = 500  // About one in twelve is good enough in the last court.
 const patience = 400  // An attempt ends after this many changes in a row that don't improve it.
 const tolerable_flaws = 6  // This is less than a missing date or a missing trick weighs.
 

@@ -27,3 +27,8 @@ test "the check rejects moves that stop short, are refused or leave dates over" 
   generous = Journey.new(short_journey().stages.map(stage => Stage { ..stage, par: 2 }))
   expect not is_solution(generous, to_the_pump + [Move.offer_to_majesty])
 }
+
+test "seeds that take over 60 attempts still get courts of full difficulty" {
+  set_time_limit(120s)
+  expect generate(each(64, 1014)).start.dates == 13
+}
