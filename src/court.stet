@@ -227,6 +227,11 @@ pub fn Court.step(edit self, heading: Heading) -> List<Lurch> {
 // The tile that a camel would step onto for a date. It's none unless you're two tiles away in a
 // straight line, with nothing between.
 pub fn Court.landing(self, camel: Int) -> Tile? {
+  claim (result is not none)
+    == (0 <= camel < @camels.size and any heading: Heading {
+      @camels[camel].toward(heading, 2) == @you and is_vacant(self, @camels[camel].toward(heading))
+    })
+
   seat = try @camels.get(camel)
   between = seat.toward(try seat.heading_to(@you, 2))
   if @is_free(between) { between } else { none }

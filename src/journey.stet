@@ -1,6 +1,6 @@
 // The way from the first court to the pump, and what each move costs.
 import ./court { Court, Lurch, Obstacle }
-import ./grid { Heading, Tile }
+import ./grid { Heading, Tile, distance }
 import ./walking { Reach, walk_toward }
 
 // A court as you find it, and the fewest dates that will get you through it.
@@ -68,6 +68,12 @@ pub fn Journey.make(edit self, move: Move) -> List<Lurch> {
         and old @stage == @stages.size - 1
         and (old @court).you
           == Tile { x: (old @court).walls.width - 1, y: (old @court).walls.gate_row }))
+
+  // The date that you pay for a camel brings it one step, up to you.
+  claim if succeeds and move is :offer(camel) {
+    distance(@court.camels[camel], (old @court).camels[camel]) == 1
+      and distance(@court.camels[camel], @court.you) == 1
+  }
 
   // No court is skipped.
   claim @stages == old @stages and old @stage <= @stage <= old @stage + 1
