@@ -141,8 +141,10 @@ fn Game.undo(edit self, count: Int, edit reply: Reply) -> Bool {
     reply.say(
       if made == 0 {
         "There's nothing to take back."
+      } else if count < 1 {
+        "Time goes back by one move or more."
       } else {
-        "You can take back from 1 to {made.with_noun("move", "moves")}."
+        "You have made only {made.with_noun("move", "moves")}."
       }
     )
     return false

@@ -31,7 +31,8 @@ test "a refusal says what to do instead, and drops the rest of the line" {
   expect game.hear("n dance").contains("\"dance\"")
   expect game.history.past.is_empty()
   expect game.hear("eee n").contains("no squeezing between the lorries")
-  expect game.hear("undo 2").ends_with("from 1 to 1 move.")
+  expect game.hear("undo 2").ends_with("only 1 move.")
+  expect game.hear("undo 0").ends_with("one move or more.")
 }
 
 test "an offer between two camels has to name one" {
