@@ -17,3 +17,20 @@
 5. Any move can be taken back, and everything is then just as it was.
 6. The same seed always gives the same jam.
 7. I only get fuel by giving Her Majesty a date, at the pump.
+
+## Other rules
+- The tempted camel's own queue rolls first. Any others that are free then roll one at a time, each
+  as far as it can, earliest letter first.
+- A camel can be tempted again and again, even when it holds up nothing.
+- The gates are one-way, apart from undo.
+- You may overspend, even the last date. The line under the map says when too few are left, and Her
+  Majesty gives no fuel for an empty hand.
+- The first court needn't use the trick of halting another camel's traffic. In the other two, a
+  cheapest solution does. If the builder's bounded search ever fell short, the court would be easier,
+  and the pocket would be smaller to match.
+- Each step, walk, offer or restart is one move for undo. The game stays open after the victory, so
+  that it can be taken back too.
+- A line with an unknown word does nothing. Otherwise it runs until a command is refused, or a walk is
+  cut off by traffic that you were holding up. An empty line shows the map.
+- Beside Her Majesty, an offer that names nobody goes to her.
+- Hints are free. The end of input ends the game with exit code 0, and nothing is saved.

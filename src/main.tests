@@ -27,3 +27,19 @@ test "the game reads lines until it's told to quit, whatever bytes they hold" wi
     expect played.stdout.ends_with("tries the horn again.\n")
   })
 }
+
+// This also notices a change that would give old seeds new jams.
+test "jam 3 can be won, starting as README.md does" with scenarios {
+  with_game(() => {
+    played = run_command("3", input: """
+      offer
+      h7 offer
+      undo 2
+      h7 offer A f7 offer I gate
+      h7 offer B i4 offer A h4 offer A f6 offer E gate
+      g6 offer B f2 offer A e1 offer C e5 offer B g2 offer D pump
+      offer
+      """)
+    expect played.exit_code == 0 and played.stdout.contains("THE END")
+  })
+}
