@@ -134,6 +134,22 @@ spec fn traffic_only_advanced(before: Court, after: Court) -> Bool {
     and every i, queue in before.queues { has_only_advanced(queue, after.queues[i]) }
 }
 
+// Whether the tile is on the stretch of lane that a queue has been over, both ends included.
+spec fn is_swept(tile: Tile, before: Queue, after: Queue) -> Bool {
+  min(left(before), left(after)) <= tile.x <= max(right(before), right(after))
+    and min(top(before), top(after)) <= tile.y <= max(bottom(before), bottom(after))
+}
+
+// Whether no queue has rolled onto this tile or past it.
+pub spec fn is_spared(tile: Tile, before: Court, after: Court) -> Bool {
+  after.queues.size == before.queues.size
+    and every i, queue in before.queues { not is_swept(tile, queue, after.queues[i]) }
+}
+
+pub spec fn spares_camels(before: Court, after: Court) -> Bool {
+  every camel in after.camels { is_spared(camel, before, after) }
+}
+
 pub fn Court.obstacle_at(self, tile: Tile) -> Obstacle? {
   claim (result is none) == is_vacant(self, tile)
 
@@ -183,6 +199,7 @@ pub fn Court.add_queue(edit self, queue: Queue) -> Bool {
 // Rolls one queue as far as it can go. Returns none if it can't move.
 fn Court.roll(edit self, queue: Int) -> Lurch? {
   claim @you == old @you and @camels == old @camels and traffic_only_advanced(old self, self)
+  claim spares_camels(old self, self) and is_spared(@you, old self, self)
 
   from = @queues[queue].head
   var tiles = 0
@@ -200,6 +217,7 @@ fn Court.roll(edit self, queue: Int) -> Lurch? {
 // Lets the traffic roll, a queue at a time, until none of it can. One lurch may set off others.
 fn Court.settle(edit self) -> List<Lurch> {
   claim @you == old @you and @camels == old @camels and traffic_only_advanced(old self, self)
+  claim spares_camels(old self, self) and is_spared(@you, old self, self)
   claim is_at_rest(self)
 
   var lurches = List<Lurch>()
@@ -217,6 +235,9 @@ pub fn Court.step(edit self, heading: Heading) -> List<Lurch> {
   claim if fails { self == old self }
   claim if succeeds { @you == (old @you).toward(heading) and is_at_rest(self) }
   claim @camels == old @camels and traffic_only_advanced(old self, self)
+
+  // No vehicle jumps over a camel, or over you.
+  claim spares_camels(old self, self) and is_spared(@you, old self, self)
 
   next = @you.toward(heading)
   if @obstacle_at(next) is some(obstacle) { fail obstacle }
@@ -253,6 +274,9 @@ pub fn Court.tempt(edit self, camel: Int) -> List<Lurch> {
   claim @camels.size == (old @camels).size
   claim every other, seat in old @camels { other == camel or @camels[other] == seat }
   claim @you == old @you and traffic_only_advanced(old self, self)
+
+  // No vehicle jumps over a camel, or over you.
+  claim spares_camels(old self, self) and is_spared(@you, old self, self)
 
   landing = @landing(camel) else fail OutOfReach {}
   @camels[camel] = landing
