@@ -1,4 +1,6 @@
 // One court of the jam: where everyone is, and how camels and traffic move.
+part chronicle
+
 import ./grid { Heading, Tile, distance }
 
 pub type Vehicle = lorry | taxi | coach
@@ -152,6 +154,7 @@ pub spec fn spares_camels(before: Court, after: Court) -> Bool {
 
 pub fn Court.obstacle_at(self, tile: Tile) -> Obstacle? {
   claim (result is none) == is_vacant(self, tile)
+  claim if result is some(obstacle) { is_at(self, obstacle, tile) }
 
   if not @walls.enclose(tile) { return :wall }
   if tile == @you { return :you }
@@ -200,6 +203,10 @@ pub fn Court.add_queue(edit self, queue: Queue) -> Bool {
 fn Court.roll(edit self, queue: Int) -> Lurch? {
   claim @you == old @you and @camels == old @camels and traffic_only_advanced(old self, self)
   claim spares_camels(old self, self) and is_spared(@you, old self, self)
+  claim match result {
+    some(lurch) => is_true_lurch(old self, lurch, self)
+    none => self == old self
+  }
 
   from = @queues[queue].head
   var tiles = 0
@@ -218,10 +225,12 @@ fn Court.roll(edit self, queue: Int) -> Lurch? {
 fn Court.settle(edit self) -> List<Lurch> {
   claim @you == old @you and @camels == old @camels and traffic_only_advanced(old self, self)
   claim spares_camels(old self, self) and is_spared(@you, old self, self)
-  claim is_at_rest(self)
+  claim is_at_rest(self) and is_chronicle(old self, result, self)
 
   var lurches = List<Lurch>()
   while @queues.find_where(queue => @is_free(queue.ahead())) is some(loose) {
+    invariant is_chronicle(old self, lurches, self)
+
     if @roll(loose) is some(lurch) { lurches.push(lurch) }
   }
 
@@ -238,6 +247,9 @@ pub fn Court.step(edit self, heading: Heading) -> List<Lurch> {
 
   // No vehicle jumps over a camel, or over you.
   claim spares_camels(old self, self) and is_spared(@you, old self, self)
+
+  // The lurches tell of every roll, and of nothing else.
+  claim if succeeds { is_chronicle(you_on(old self, @you), result, self) }
 
   next = @you.toward(heading)
   if @obstacle_at(next) is some(obstacle) { fail obstacle }
@@ -278,11 +290,21 @@ pub fn Court.tempt(edit self, camel: Int) -> List<Lurch> {
   // No vehicle jumps over a camel, or over you.
   claim spares_camels(old self, self) and is_spared(@you, old self, self)
 
+  // The lurches tell of every roll, and of nothing else.
+  claim if succeeds {
+    is_chronicle(camel_on(old self, camel, @camels[camel]), result, self)
+  }
+
   landing = @landing(camel) else fail OutOfReach {}
   @camels[camel] = landing
+  spec seated = self
   var lurches = List<Lurch>()
   if @roll(camel) is some(lurch) { lurches.push(lurch) }
-  lurches + @settle()
+  spec rolled = self
+  later = @settle()
+  prove is_chronicle(seated, [], seated)
+  proof chronicles_join(seated, lurches, rolled, later, self)
+  lurches + later
 }
 
 // Whether a queue is waiting for you to get out of its way.

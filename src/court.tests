@@ -77,6 +77,7 @@ test "no vehicle drives through anything on its way" (seed: Int, acts: List<Act>
     for lurch in lurches {
       edit body = bodies[lurch.queue]
       heading = court.queues[lurch.queue].heading
+      expect lurch.from == body[0] and lurch.tiles >= 1
       for _ in 0..lurch.tiles {
         next = body[0].toward(heading)
         expect not taken.has(next)
@@ -87,6 +88,12 @@ test "no vehicle drives through anything on its way" (seed: Int, acts: List<Act>
 
       stop = body[0].toward(heading)
       expect taken.has(stop) or not court.walls.enclose(stop)
+      expect match lurch.stopped_by {
+        :wall => not court.walls.enclose(stop)
+        :you => stop == court.you
+        :camel(camel) => stop == court.camels[camel]
+        :queue(queue) => bodies[queue].has(stop)
+      }
     }
 
     expect bodies == court.queues.map(queue => queue.tiles())
