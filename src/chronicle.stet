@@ -64,3 +64,58 @@ pub spec fn camel_on(court: Court, camel: Int, tile: Tile) -> Court {
   if not (0 <= camel < court.camels.size and is_vacant(court, tile)) { return court }
   Court { ..court, camels: court.camels.with_item_at(camel, tile) }
 }
+
+// Whether you stepped onto a vacant tile beside you, and then just these lurches happened.
+pub spec fn is_step(before: Court, lurches: [Lurch], after: Court) -> Bool {
+  distance(before.you, after.you) == 1
+    and is_vacant(before, after.you)
+    and is_chronicle(you_on(before, after.you), lurches, after)
+}
+
+// Whether this camel stepped up to you from two tiles away, and then just these lurches happened.
+pub spec fn is_offer(before: Court, camel: Int, lurches: [Lurch], after: Court) -> Bool {
+  seat = before.camels.get(camel) else return false
+  landing = after.camels.get(camel) else return false
+  distance(seat, before.you) == 2
+    and distance(seat, landing) == 1
+    and distance(landing, before.you) == 1
+    and is_vacant(before, landing)
+    and is_chronicle(camel_on(before, camel, landing), lurches, after)
+}
+
+spec fn is_walk_of(steps: Int, before: Court, lurches: [Lurch], after: Court) -> Bool {
+  decreases max(steps, 0)
+
+  if steps <= 0 { return after == before and lurches.is_empty() }
+  any between: Court {
+    any earlier in 0..=lurches.size {
+      is_walk_of(steps - 1, before, lurches[..earlier], between)
+        and is_step(between, lurches[earlier..], after)
+    }
+  }
+}
+
+// Whether some steps lead from one court to the other, and these are all of their lurches.
+pub spec fn is_walk(before: Court, lurches: [Lurch], after: Court) -> Bool {
+  any steps: Steps {
+    steps.count >= 0 and is_walk_of(steps.count, before, lurches, after)
+  }
+}
+
+pub proof fn walk_begins(court: Court) {
+  claim is_walk(court, [], court)
+
+  prove is_walk_of(Steps { count: 0 }.count, court, [], court)
+}
+
+pub proof fn walk_goes_on(a: Court, first: [Lurch], b: Court, second: [Lurch], c: Court) {
+  require is_walk(a, first, b), is_step(b, second, c)
+  claim is_walk(a, first + second, c)
+
+  prove (first + second)[..first.size] == first and (first + second)[first.size..] == second
+  prove every steps: Steps {
+    if steps.count >= 0 and is_walk_of(steps.count, a, first, b) {
+      is_walk_of(Steps { count: steps.count + 1 }.count, a, first + second, c)
+    }
+  }
+}

@@ -1,7 +1,7 @@
 // One court of the jam: where everyone is, and how camels and traffic move.
 part chronicle
 
-import ./grid { Heading, Tile, distance }
+import ./grid { Heading, Steps, Tile, distance }
 
 pub type Vehicle = lorry | taxi | coach
 
@@ -118,7 +118,7 @@ pub type Court {
 
 pub fn Court.new(walls: Walls) -> Court { Court { walls, you: Tile { x: 0, y: walls.entry_row } } }
 
-spec fn is_vacant(court: Court, tile: Tile) -> Bool {
+pub spec fn is_vacant(court: Court, tile: Tile) -> Bool {
   court.walls.enclose(tile)
     and tile != court.you
     and not court.camels.has(tile)
@@ -130,7 +130,7 @@ pub spec fn is_at_rest(court: Court) -> Bool {
   every queue in court.queues { not is_vacant(court, queue.ahead()) }
 }
 
-spec fn traffic_only_advanced(before: Court, after: Court) -> Bool {
+pub spec fn traffic_only_advanced(before: Court, after: Court) -> Bool {
   after.walls == before.walls
     and after.queues.size == before.queues.size
     and every i, queue in before.queues { has_only_advanced(queue, after.queues[i]) }
@@ -249,7 +249,7 @@ pub fn Court.step(edit self, heading: Heading) -> List<Lurch> {
   claim spares_camels(old self, self) and is_spared(@you, old self, self)
 
   // The lurches tell of every roll, and of nothing else.
-  claim if succeeds { is_chronicle(you_on(old self, @you), result, self) }
+  claim if succeeds { is_step(old self, result, self) }
 
   next = @you.toward(heading)
   if @obstacle_at(next) is some(obstacle) { fail obstacle }
@@ -291,9 +291,7 @@ pub fn Court.tempt(edit self, camel: Int) -> List<Lurch> {
   claim spares_camels(old self, self) and is_spared(@you, old self, self)
 
   // The lurches tell of every roll, and of nothing else.
-  claim if succeeds {
-    is_chronicle(camel_on(old self, camel, @camels[camel]), result, self)
-  }
+  claim if succeeds { is_offer(old self, camel, result, self) }
 
   landing = @landing(camel) else fail OutOfReach {}
   @camels[camel] = landing

@@ -25,6 +25,9 @@ pub fn Tile.heading_to(self, other: Tile, steps: Int = 1) -> Heading? {
 
 pub spec fn distance(a: Tile, b: Tile) -> Int { (a.x - b.x).abs() + (a.y - b.y).abs() }
 
+// For claims about "some number of steps". Unlike an Int, it has no limit.
+pub spec data Steps { count: Int }
+
 pub fn column_letter(x: Int) -> Char { Char(u8(Int('a') + x)) }
 
 // A tile's name on the map, such as c4.

@@ -1,6 +1,6 @@
 // Keeps the journey as it was before each move, so that any move can be taken back.
 import ./court { Lurch }
-import ./journey { Journey, Move }
+import ./journey { Journey, Move, is_true_account }
 
 pub type History { pub readonly now: Journey, pub readonly past: List<Journey> = [] }
 
@@ -9,6 +9,7 @@ pub fn History.new(take start: Journey) -> History { History { now: start } }
 // Fails as `Journey.make` does.
 pub fn History.make(edit self, move: Move) -> List<Lurch> {
   claim if succeeds { @past == old @past + [old @now] } else { self == old self }
+  claim if succeeds { is_true_account(old @now, move, result, @now) }
 
   before = copy @now
   lurches = @now.make(move)

@@ -1,5 +1,8 @@
 // The way from the first court to the pump, and what each move costs.
-import ./court { Court, Lurch, Obstacle }
+import ./court {
+  Court, Lurch, Obstacle, is_at_rest, is_offer, is_step, is_walk, spares_camels,
+  traffic_only_advanced,
+}
 import ./grid { Heading, Tile, distance }
 import ./walking { Reach, walk_toward }
 
@@ -50,6 +53,30 @@ pub fn Journey.is_beside_majesty(self) -> Bool { @is_in_last_court() and @is_on_
 // It's negative once you've spent too many.
 pub fn Journey.allowance(self) -> Int { @dates - @stages[@stage + 1..].sum(stage => stage.par) - 1 }
 
+// Whether this move, with just these lurches, is all that happened in the courts.
+pub spec fn is_true_account(before: Journey, move: Move, lurches: [Lurch], after: Journey) -> Bool {
+  if after.stage == before.stage {
+    return match move {
+      :step(heading) => is_step(before.court, lurches, after.court)
+        and after.court.you == before.court.you.toward(heading)
+      :walk(_) | :to_gate => is_walk(before.court, lurches, after.court)
+      :offer(camel) => is_offer(before.court, camel, lurches, after.court)
+      :offer_to_majesty => lurches.is_empty() and after.court == before.court
+    }
+  }
+
+  // You only leave a court by its gate, and you find the next one as it was built.
+  after.stage == before.stage + 1
+    and after.court == after.stages[after.stage].court
+    and match move {
+      :step(heading) => heading is :east and lurches.is_empty() and before.is_on_threshold()
+      :to_gate => any left: Court {
+        is_walk(before.court, lurches, left) and left.you == before.court.walls.threshold()
+      }
+      :walk(_) | :offer(_) | :offer_to_majesty => false
+    }
+}
+
 // Makes a move and returns the lurches that it caused in the court where it began, or fails with a
 // Refusal.
 pub fn Journey.make(edit self, move: Move) -> List<Lurch> {
@@ -74,6 +101,21 @@ pub fn Journey.make(edit self, move: Move) -> List<Lurch> {
     distance(@court.camels[camel], (old @court).camels[camel]) == 1
       and distance(@court.camels[camel], @court.you) == 1
   }
+
+  // Whatever the move, queues only advance, and never over a camel. Only a date moves a camel.
+  claim if @stage == old @stage {
+    traffic_only_advanced(old @court, @court)
+      and spares_camels(old @court, @court)
+      and @court.camels.size == (old @court).camels.size
+      and every camel, seat in (old @court).camels {
+        move == Move.offer(camel) or @court.camels[camel] == seat
+      }
+  }
+
+  // All traffic comes to rest before the next move.
+  claim if @stage == old @stage and is_at_rest(old @court) { is_at_rest(@court) }
+
+  claim if succeeds { is_true_account(old self, move, result, self) }
 
   // No court is skipped.
   claim @stages == old @stages and old @stage <= @stage <= old @stage + 1

@@ -1,5 +1,8 @@
 // Finding your way on foot. Building a court does this about a million times, so it works on bits.
-import ./court { Court, Lurch, max_side }
+import ./court {
+  Court, Lurch, is_at_rest, is_walk, max_side, spares_camels, traffic_only_advanced, walk_begins,
+  walk_goes_on,
+}
 import ./grid { Heading, Tile }
 
 // A set of tiles, with a number for each row and a bit for each column.
@@ -77,9 +80,20 @@ fn first_step(court: Court, target: Tile) -> Heading? {
 // Walks you toward a tile by a shortest way, for as long as there is one. Traffic that you were
 // holding up may cut you off, so this looks again after each step.
 pub fn walk_toward(edit court: Court, target: Tile) -> List<Lurch> {
+  claim is_walk(old court, result, court)
+  claim court.camels == (old court).camels
+  claim traffic_only_advanced(old court, court) and spares_camels(old court, court)
+  claim if is_at_rest(old court) { is_at_rest(court) }
+
   var lurches = List<Lurch>()
+  proof walk_begins(court)
   while first_step(court, target) is some(heading) {
-    lurches.append(court.step(heading) catch _ { panic("a way only crosses free tiles") })
+    invariant is_walk(old court, lurches, court)
+
+    spec before = court
+    rolled = court.step(heading) catch _ { panic("a way only crosses free tiles") }
+    proof walk_goes_on(old court, lurches, before, rolled, court)
+    lurches.append(rolled)
   }
 
   lurches
