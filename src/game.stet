@@ -32,6 +32,8 @@ pub fn paragraph(text: Str) -> List<Text> {
 fn Reply.say(edit self, text: Str) { @lines.append(paragraph(text)) }
 
 pub fn Game.new(start: Journey, seed: Int, paint: Paint) -> Game {
+  proved require start.has_just_arrived()
+
   Game { history: History.new(start), paint, herald: Herald.new(seed) }
 }
 

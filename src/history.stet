@@ -3,8 +3,31 @@ import ./court { Lurch }
 import ./journey { Journey, Move, is_true_account }
 
 pub type History { pub readonly now: Journey, pub readonly past: List<Journey> = [] }
+  // It's all one jam, and you never go back to an earlier court, except by undo.
+  claim every journey in @past {
+    journey.stages == @now.stages and journey.stage <= @now.stage
+  }
+  claim every j, later in @past {
+    every i in 0..j { @past[i].stage <= later.stage }
+  }
+  // Each court was as it was built when you came into it.
+  claim every moves in 0..=@past.size {
+    if @is_arrival(moves) { @after(moves).has_just_arrived() }
+  }
 
-pub fn History.new(take start: Journey) -> History { History { now: start } }
+// The journey as it was after this many moves.
+spec fn History.after(self, moves: Int) -> Journey { @past.get(moves) else @now }
+
+// Whether you had just come into a court after this many moves.
+spec fn History.is_arrival(self, moves: Int) -> Bool {
+  moves == 0 or @after(moves - 1).stage != @after(moves).stage
+}
+
+pub fn History.new(take start: Journey) -> History {
+  proved require start.has_just_arrived()
+
+  History { now: start }
+}
 
 // Fails as `Journey.make` does.
 pub fn History.make(edit self, move: Move) -> List<Lurch> {
@@ -20,6 +43,12 @@ pub fn History.make(edit self, move: Move) -> List<Lurch> {
 // Goes back to how this court was when you came into it. That can be taken back too.
 pub fn History.restart(edit self) {
   claim @past == old @past + [old @now] and @now.stage == (old @now).stage
+  claim @now.has_just_arrived()
+
+  // Everything is as you found it, including your pocket.
+  claim any moves in 0..=(old @past).size {
+    (old self).is_arrival(moves) and @now == (old self).after(moves)
+  }
 
   arrival = copy (@past.first_where(journey => journey.stage == @now.stage) else @now)
   @past.push(replace(edit @now, arrival))

@@ -33,3 +33,24 @@ test "a restart goes back to this court's entrance, and can be taken back" {
   expect history.now == arrival
   expect history.undo(1) and history == before
 }
+
+test "a restart gives back this court's dates, but not one that was wasted in an earlier court" {
+  var history = History.new(short_journey())
+  wasteful: List<Move> = [:walk(at("a7")), :offer(0), :walk(at("b5")), :offer(0), :to_gate]
+  for move in wasteful + through_a_court { _ = history.make(move) }
+  expect history.now.dates == 0
+
+  for _ in 0..each(1, 2) { history.restart() }
+  expect history.now.stage == 1 and history.now.dates == 1
+  expect history.now.court == history.now.stages[1].court
+}
+
+test "a restart before any move changes nothing, and one after the victory empties the can" {
+  var history = History.new(short_journey())
+  history.restart()
+  expect history.now == short_journey()
+
+  for move in through_a_court + through_a_court + [Move.offer_to_majesty] { _ = history.make(move) }
+  history.restart()
+  expect history.now.stage == 1 and history.now.dates == 2 and not history.now.has_fuel
+}

@@ -31,9 +31,14 @@ pub type Journey {
 }
   claim @stage < @stages.size
 
+pub spec fn Journey.has_just_arrived(self) -> Bool {
+  @court == @stages[@stage].court and not @has_fuel
+}
+
 pub fn Journey.new(take stages: List<Stage>) -> Journey {
   require stages.size > 0
   claim result.dates == (old stages).sum(stage => stage.par) + 1 and not result.has_fuel
+  claim result.stage == 0 and result.has_just_arrived()
 
   Journey {
     court: stages[0].court,
