@@ -2,7 +2,7 @@
 import random
 import ./court { Court, Queue, Walls }
 import ./grid { Heading, Tile }
-import ./journey { Journey, Stage }
+import ./journey { Journey, Move, Stage }
 
 pub fn at(name: Str) -> Tile { Tile.from_name(name) else panic("not a tile") }
 
@@ -41,6 +41,25 @@ pub fn scattered_court(seed: Int) -> Court {
   }
 
   court
+}
+
+// A scattered court whose last camel has gone. If there was room to, you stand in its queue's way.
+// Random play almost never leads to that, since it takes a chain of lurches.
+pub fn court_in_the_road(seed: Int) -> Court {
+  court = scattered_court(seed)
+  queue = court.queues.last() else return court
+  road = queue.head.toward(queue.heading, 2)
+  court.with_you_at(if court.is_free(road) { road } else { court.you })
+    .without_camel(court.camels.size - 1)
+}
+
+// A step, a walk or an offer to a camel. Most are refused.
+pub fn random_move(court: Court, edit rng: random.Rng) -> Move {
+  match rng.below(4) {
+    0 => :step(Heading.all[rng.below(4)])
+    1 => :walk(Tile { x: rng.below(court.walls.width), y: rng.below(court.walls.height) })
+    else => :offer(rng.below(court.camels.size + 1))
+  }
 }
 
 // Two courts, each walled across by one queue. From a7, one date clears the way.

@@ -47,6 +47,9 @@ pub fn Game.view(self, dust: [Lurch] = []) -> List<Text> {
 
 // Carries out a line's commands, up to the first that's refused.
 pub fn Game.respond(edit self, line: Str) -> List<Text> {
+  // No move gets past the herald.
+  claim never uses History.make except [Game.make]
+
   wanted = commands.parse(line) catch unknown {
     word = printf.replace_control_chars(unknown.word.first_bytes(30))
     return paragraph("Nobody here knows the word \"{word}\". Try help.")
@@ -86,6 +89,20 @@ fn Game.obey(edit self, command: Command, edit reply: Reply) -> Bool {
 }
 
 fn Game.make(edit self, move: Move, edit reply: Reply) -> Bool {
+  // The herald is given each of the move's lurches, once and in order, with the court that it
+  // happened in, and all that he says goes into the reply.
+  claim before Herald.proclaim(_, journey, lurch, _) {
+    journey == (old @history).now
+      and last History.make returned lurches
+      and lurches.get(Herald.proclaim.calls.size) == lurch
+  }
+
+  claim History.make failed _
+    or (last History.make returned lurches and Herald.proclaim.calls.size == lurches.size)
+  claim History.make.calls.size <= 1
+  claim after Herald.proclaim returned words { Reply.say(text: words) called }
+  claim (old reply).lines.is_prefix_of(reply.lines)
+
   before = copy @history.now
   lurches = @history.make(move) catch refusal {
     reply.say(narrator.explain(@history.now, refusal))
@@ -100,7 +117,11 @@ fn Game.make(edit self, move: Move, edit reply: Reply) -> Bool {
     }
   }
 
-  for index, lurch in lurches { reply.say(@herald.proclaim(before, lurch, index == 0)) }
+  for index, lurch in lurches {
+    invariant Herald.proclaim.calls.size == index
+
+    reply.say(@herald.proclaim(before, lurch, index == 0))
+  }
 
   reply.dust.append(lurches)
 

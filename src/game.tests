@@ -1,5 +1,9 @@
-import ./fixtures { at, court_with, lorries, short_journey }
+import random
+import ./fixtures {
+  at, court_in_the_road, court_with, lorries, random_move, scattered_court, short_journey,
+}
 import ./journey { Stage }
+import ./titles
 
 fn short_game() -> Game { Game.new(short_journey(), 1, :plain) }
 
@@ -59,6 +63,50 @@ test "traffic that you free on your way out is proclaimed too" {
   reply = game.hear("gate")
   expect reply.contains("Empire of Baron Apricot") and reply.contains("Empire of Dame Barley")
   expect reply.contains("Court 2 of 2")
+}
+
+test "each roll gets one proclamation, in order, with its queue, its distance and its obstacle" {
+  var endings_heard = [0; 5], chains = 0
+  for seed in 0..2000 {
+    var rng = random.new(seed)
+    court = if seed % 2 == 0 { scattered_court(seed) } else { court_in_the_road(seed) }
+    var game = Game.new(Journey.new([Stage { court, par: 99 }]), seed, :plain)
+    for _ in 0..200 {
+      move = random_move(game.history.now.court, edit rng)
+      var after = copy game.history.now
+      lurches = after.make(move) catch _ { continue }
+      if lurches.is_empty() and move is not :offer(_) {
+        _ = game.history.make(move)  // This saves drawing the map.
+        continue
+      }
+
+      heard = game.hear(commands.spell([move]))
+        .split_text("  ")
+        .filter(text => text.contains("Taxi Dominion"))
+        .map(text => "{text}")
+      expect heard.size == lurches.size
+      if lurches.size > 1 { chains += 1 }
+      for index, lurch in lurches {
+        (kind, ending) = match lurch.stopped_by {
+          :wall => (0, "meets the wall")
+          :you => (1, "halts a hand's breadth from your sandals")
+          :camel(camel) if camel == lurch.queue => (2, "finds its sovereign")
+          :camel(camel) => (3, "is humbled before {titles.camel_name(0, camel)},")
+          :queue(queue) =>
+            (4, "is checked at the frontier of the Taxi Dominion of {titles.camel_name(0, queue)}.")
+        }
+
+        far = if lurch.tiles == 1 { "one whole length" } else { "{lurch.tiles} lengths" }
+        expect heard[index].contains("! The Taxi Dominion of {titles.camel_name(0, lurch.queue)},")
+        expect heard[index].contains(
+          " {far} {after.court.queues[lurch.queue].heading.name}, and {ending}"
+        )
+        endings_heard[kind] += 1
+      }
+    }
+  }
+
+  expect chains > 0 and endings_heard.all(count => count > 0)
 }
 
 table Word  | text: Str {

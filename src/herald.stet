@@ -95,6 +95,11 @@ fn realm_of(journey: Journey, queue: Int) -> Text {
   "{realm(journey.court.queues[queue].vehicle)} of {titles.camel_name(journey.stage, queue)}"
 }
 
+fn extent(journey: Journey, lurch: Lurch) -> Text {
+  heading = journey.court.queues[lurch.queue].heading.name
+  if lurch.tiles == 1 { "one whole length {heading}" } else { "{lurch.tiles} lengths {heading}" }
+}
+
 fn ending(journey: Journey, lurch: Lurch) -> Text {
   match lurch.stopped_by {
     :wall => "meets the wall at the end of the world"
@@ -108,17 +113,20 @@ fn ending(journey: Journey, lurch: Lurch) -> Text {
 
 // A longer lurch gets a longer fanfare.
 pub fn Herald.proclaim(edit self, journey: Journey, lurch: Lurch, is_first: Bool) -> Text {
+  // Whichever phrases are drawn, it says which queue rolled, how far, and what stopped it.
+  claim result.contains(realm_of(journey, lurch.queue))
+  claim result.contains(extent(journey, lurch))
+  claim result.contains(ending(journey, lurch))
+
   queue = journey.court.queues[lurch.queue]
   cry = if is_first { @one_of(cries) } else { @one_of(later_cries) }
   past = @one_of(pasts)
-  fall = if lurch.tiles == 1 {
-    "{@one_of(small_falls)} one whole length"
-  } else {
-    "{@one_of(great_falls)} {lurch.tiles} lengths"
-  }
+  fall = if lurch.tiles == 1 { @one_of(small_falls) } else { @one_of(great_falls) }
 
-  var text = "{cry} The {realm_of(journey, lurch.queue)}, {past}, {fall} {queue.heading.name},"
-  text.add(" and {ending(journey, lurch)}. {@one_of(epitaphs(queue.vehicle))}")
+  var text = "{cry} The {realm_of(journey, lurch.queue)}, {past}, {fall} {extent(journey, lurch)},"
+  text.add(" and {ending(journey, lurch)}")
+  prove text.contains(ending(journey, lurch))
+  text.add(". {@one_of(epitaphs(queue.vehicle))}")
   for _ in 0..lurch.tiles.ceil_div(2) { text.add(" {@one_of(horns(queue.vehicle))}") }
   text
 }
