@@ -1,5 +1,5 @@
 // One court of the jam: where everyone is, and how camels and traffic move.
-part chronicle
+part chronicle, model
 
 import ./grid { Heading, Steps, Tile, distance }
 
@@ -203,6 +203,7 @@ pub fn Court.add_queue(edit self, queue: Queue) -> Bool {
 fn Court.roll(edit self, queue: Int) -> Lurch? {
   claim @you == old @you and @camels == old @camels and traffic_only_advanced(old self, self)
   claim spares_camels(old self, self) and is_spared(@you, old self, self)
+  claim self == rolled(old self, queue)
   claim match result {
     some(lurch) => is_true_lurch(old self, lurch, self)
     none => self == old self
@@ -211,6 +212,9 @@ fn Court.roll(edit self, queue: Int) -> Lurch? {
   from = @queues[queue].head
   var tiles = 0
   loop {
+    invariant rolled(self, queue) == rolled(old self, queue)
+    decreases slack(self)
+
     ahead = @queues[queue].ahead()
     if @obstacle_at(ahead) is some(stopped_by) {
       return if tiles == 0 { none } else { Lurch { queue, from, tiles, stopped_by } }
@@ -226,10 +230,13 @@ fn Court.settle(edit self) -> List<Lurch> {
   claim @you == old @you and @camels == old @camels and traffic_only_advanced(old self, self)
   claim spares_camels(old self, self) and is_spared(@you, old self, self)
   claim is_at_rest(self) and is_chronicle(old self, result, self)
+  claim self == settled(old self)
 
   var lurches = List<Lurch>()
   while @queues.find_where(queue => @is_free(queue.ahead())) is some(loose) {
     invariant is_chronicle(old self, lurches, self)
+    invariant settled(self) == settled(old self)
+    decreases slack(self)
 
     if @roll(loose) is some(lurch) { lurches.push(lurch) }
   }
@@ -250,6 +257,10 @@ pub fn Court.step(edit self, heading: Heading) -> List<Lurch> {
 
   // The lurches tell of every roll, and of nothing else.
   claim if succeeds { is_step(old self, result, self) }
+
+  // Queues roll in their proper order, and not for ever.
+  claim if succeeds { self == after_step(old self, @you) }
+  claim terminates
 
   next = @you.toward(heading)
   if @obstacle_at(next) is some(obstacle) { fail obstacle }
@@ -275,6 +286,10 @@ pub type OutOfReach {}
 // Tempts a camel one step toward you. Its own queue has right of way over any other that it frees.
 pub fn Court.tempt(edit self, camel: Int) -> List<Lurch> {
   claim succeeds == ((old self).landing(camel) is not none)
+  claim every tile: Tile {
+    if can_offer(old self, camel, tile) { succeeds }
+  }
+
   claim if fails { self == old self }
   claim if succeeds {
     distance((old @camels)[camel], @you) == 2
@@ -292,6 +307,14 @@ pub fn Court.tempt(edit self, camel: Int) -> List<Lurch> {
 
   // The lurches tell of every roll, and of nothing else.
   claim if succeeds { is_offer(old self, camel, result, self) }
+
+  // Queues roll in their proper order, and not for ever.
+  claim if succeeds {
+    can_offer(old self, camel, @camels[camel])
+      and self == after_offer(old self, camel, @camels[camel])
+  }
+
+  claim terminates
 
   landing = @landing(camel) else fail OutOfReach {}
   @camels[camel] = landing

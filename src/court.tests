@@ -35,6 +35,17 @@ test "traffic stops short of you, and rolls on when you step aside" {
   expect court.step(:north) == [Lurch { queue: 0, from: at("c4"), tiles: 2, stopped_by: :wall }]
 }
 
+test "at a crossing, the tempted camel's queue goes first, and otherwise the earliest letter" {
+  var court = court_with([lorries("e4", :west, 3), lorries("c3", :south, 3)])
+  court.camels[0] = at("g7")
+  stroll(edit court, "ns")  // Now both queues are waiting for camel B.
+  expect court.without_camel(1).queues.map(queue => queue.head) == [at("b4"), at("c3")]
+  expect court.tempt(1) == [
+    Lurch { queue: 1, from: at("c3"), tiles: 4, stopped_by: :wall },
+    Lurch { queue: 0, from: at("d4"), tiles: 1, stopped_by: :camel(1) },
+  ]
+}
+
 test "a camel won't come from too near, too far, or through traffic" {
   var court =
     court_with([lorries("c3", :south, 3), lorries("b3", :south, 1), lorries("e3", :south, 1)])
