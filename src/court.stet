@@ -45,7 +45,7 @@ spec fn bottom(q: Queue) -> Int {
   q.head.y + if q.heading is :north { q.length - 1 } else { 0 }
 }
 
-spec fn is_under(tile: Tile, q: Queue) -> Bool {
+pub spec fn is_under(tile: Tile, q: Queue) -> Bool {
   left(q) <= tile.x <= right(q) and top(q) <= tile.y <= bottom(q)
 }
 

@@ -1,9 +1,10 @@
 // Finding your way on foot. Building a court does this about a million times, so it works on bits.
 import ./court {
-  Court, Lurch, is_at_rest, is_walk, max_side, spares_camels, traffic_only_advanced, walk_begins,
-  walk_goes_on,
+  Court, Lurch, is_at_rest, is_under, is_walk, max_side, spares_camels, traffic_only_advanced,
+  walk_begins, walk_goes_on,
 }
-import ./grid { Heading, Tile }
+import ./grid { Heading, Steps, Tile, distance }
+import ./ground { Ground, any_way_joins, ground_of, way_goes_on }
 
 // A set of tiles, with a number for each row and a bit for each column.
 type Tiles { rows: [u16; max_side] = [0; max_side] }
@@ -12,9 +13,15 @@ fn Tiles.has(self, tile: Tile) -> Bool {
   0 <= tile.x < max_side and 0 <= tile.y < max_side and ((@rows[tile.y] >> tile.x) & 1) == 1
 }
 
-fn Tiles.flip(edit self, tile: Tile) { @rows[tile.y] ^= u16(1) << tile.x }
+fn Tiles.flip(edit self, tile: Tile) {
+  claim every other: Tile { @has(other) == ((old self).has(other) != (other == tile)) }
+
+  @rows[tile.y] ^= u16(1) << tile.x
+}
 
 fn only(tile: Tile) -> Tiles {
+  claim every other: Tile { result.has(other) == (other == tile) }
+
   var tiles = Tiles {}
   tiles.flip(tile)
   tiles
@@ -22,11 +29,32 @@ fn only(tile: Tile) -> Tiles {
 
 // The tiles that no camel or vehicle is on.
 fn open_tiles(court: Court) -> Tiles {
+  claim every tile: Tile { result.has(tile) == ground_of(court).is_open(tile) }
+
   var open = Tiles {}
   for y in 0..court.walls.height { open.rows[y] = u16((1 << court.walls.width) - 1) }
-  for camel in court.camels { open.flip(camel) }
-  for queue in court.queues {
-    for back in 0..queue.length { open.flip(queue.head.toward(queue.heading, -back)) }
+  for done, camel in court.camels {
+    invariant every tile: Tile {
+      open.has(tile) == (court.walls.enclose(tile) and not court.camels[..done].has(tile))
+    }
+
+    open.flip(camel)
+  }
+
+  for done, queue in court.queues {
+    spec so_far = Ground { ..ground_of(court), queues: court.queues[..done] }
+
+    invariant every tile: Tile { open.has(tile) == so_far.is_open(tile) }
+
+    for back in 0..queue.length {
+      invariant every tile: Tile {
+        open.has(tile)
+          == (so_far.is_open(tile)
+            and not (is_under(tile, queue) and distance(tile, queue.head) < back))
+      }
+
+      open.flip(queue.head.toward(queue.heading, -back))
+    }
   }
 
   open
@@ -34,11 +62,33 @@ fn open_tiles(court: Court) -> Tiles {
 
 // These tiles, and the open ones that are a step from them.
 fn Tiles.spread(self, open: Tiles) -> Tiles {
+  claim every tile: Tile {
+    result.has(tile)
+      == (open.has(tile) and any near: Tile { @has(near) and distance(near, tile) <= 1 })
+  }
+
   var wider = Tiles {}
   for y, row in @rows { wider.rows[y] = row | (row <<% 1) | (row >> 1) }
+  prove every x in 0..max_side {
+    every y in 0..max_side {
+      wider.has(Tile { x, y })
+        == (@has(Tile { x, y }) or @has(Tile { x: x - 1, y }) or @has(Tile { x: x + 1, y }))
+    }
+  }
+
+  spec sideways = wider
   for y in 1..max_side { wider.rows[y] |= @rows[y - 1] }
   for y in 1..max_side { wider.rows[y - 1] |= @rows[y] }
+  prove every x in 0..max_side {
+    every y in 0..max_side {
+      wider.has(Tile { x, y })
+        == (sideways.has(Tile { x, y }) or @has(Tile { x, y: y - 1 }) or @has(Tile { x, y: y + 1 }))
+    }
+  }
+
+  spec around = wider
   for y, row in open.rows { wider.rows[y] &= row }
+  prove every tile: Tile { wider.has(tile) == (around.has(tile) and open.has(tile)) }
   wider
 }
 
@@ -46,12 +96,61 @@ fn Tiles.spread(self, open: Tiles) -> Tiles {
 pub type Reach { tiles: Tiles }
 
 pub fn Reach.of(court: Court) -> Reach {
+  claim every tile: Tile { result.has(tile) == ground_of(court).joins(court.you, tile) }
+
+  spec land = ground_of(court)
   open = open_tiles(court)
   var tiles = only(court.you)
+  proof any_way_joins(land, 0, court.you, court.you)
   loop {
+    invariant tiles.has(court.you)
+    invariant every tile: Tile {
+      if tiles.has(tile) { land.joins(court.you, tile) }
+    }
+
     wider = tiles.spread(open)
-    if wider == tiles { return Reach { tiles } }
+    if wider == tiles {
+      prove every tile: Tile {
+        every steps: Steps {
+          if land.joins_within(steps.count, court.you, tile) { tiles.has(tile) }
+        }
+      } by {
+        no_way_leaves(tiles, land, steps.count, court.you, tile)
+      }
+
+      return Reach { tiles }
+    }
+
+    prove every tile: Tile {
+      every near: Tile {
+        if tiles.has(near) and distance(near, tile) == 1 and open.has(tile) {
+          land.joins(court.you, tile)
+        }
+      }
+    } by {
+      way_goes_on(land, court.you, near, tile)
+    }
+
     tiles = wider
+  }
+}
+
+// If no step leads out of a set of tiles, then no way does.
+proof fn no_way_leaves(tiles: Tiles, land: Ground, steps: Int, from: Tile, to: Tile) {
+  require every a: Tile {
+    every b: Tile {
+      if tiles.has(a) and distance(a, b) == 1 and land.is_open(b) { tiles.has(b) }
+    }
+  }
+
+  require tiles.has(from), land.joins_within(steps, from, to)
+  decreases max(steps, 0)
+  claim tiles.has(to)
+
+  prove every via: Tile {
+    if steps > 0 and land.joins_within(steps - 1, from, via) { tiles.has(via) }
+  } by {
+    no_way_leaves(tiles, land, steps - 1, from, via)
   }
 }
 
@@ -59,6 +158,8 @@ pub fn Reach.has(self, tile: Tile) -> Bool { @tiles.has(tile) }
 
 // The first of its tiles in reading order, which is the same wherever in it you stand.
 pub fn Reach.corner(self) -> Tile {
+  claim @has(result)
+
   y = @tiles.rows.find_where(row => row != 0) else panic("you stand somewhere")
   Tile { x: @tiles.rows[y].trailing_zeros(), y }
 }
