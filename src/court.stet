@@ -130,6 +130,11 @@ pub spec fn is_at_rest(court: Court) -> Bool {
   every queue in court.queues { not is_vacant(court, queue.ahead()) }
 }
 
+// Whether it would all stay at rest wherever you stood.
+pub spec fn is_parked(court: Court) -> Bool {
+  is_at_rest(court) and every queue in court.queues { queue.ahead() != court.you }
+}
+
 pub spec fn traffic_only_advanced(before: Court, after: Court) -> Bool {
   after.walls == before.walls
     and after.queues.size == before.queues.size

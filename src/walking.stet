@@ -1,10 +1,11 @@
 // Finding your way on foot. Building a court does this about a million times, so it works on bits.
 import ./court {
-  Court, Lurch, is_at_rest, is_under, is_walk, max_side, spares_camels, traffic_only_advanced,
-  walk_begins, walk_goes_on,
+  Court, Lurch, after_step, can_step, is_at_rest, is_under, is_walk, max_side, spares_camels,
+  traffic_only_advanced, walk_begins, walk_goes_on, you_on,
 }
+import ./crossing { can_cross, can_stroll, cross_by_step }
 import ./grid { Heading, Steps, Tile, distance }
-import ./ground { Ground, any_way_joins, ground_of, way_goes_on }
+import ./ground { Ground, any_way_joins, ground_of, way_goes_on, ways_are_shared }
 
 // A set of tiles, with a number for each row and a bit for each column.
 type Tiles { rows: [u16; max_side] = [0; max_side] }
@@ -166,10 +167,22 @@ pub fn Reach.corner(self) -> Tile {
 
 // The first step of a shortest way. It's none if you're there already, or can't get there.
 fn first_step(court: Court, target: Tile) -> Heading? {
+  claim (result is not none) == (target != court.you and ground_of(court).joins(court.you, target))
+  claim if result is some(heading) { can_step(court, court.you.toward(heading)) }
+  claim if result is some(heading) and can_step(court, target) {
+    court.you.toward(heading) == target
+  }
+
   if target == court.you or not Reach.of(court).has(target) { return none }
   open = open_tiles(court)
   var near = only(target)
   loop {
+    invariant every tile: Tile {
+      if near.has(tile) { open.has(tile) }
+    }
+
+    invariant if can_step(court, target) { near == only(target) }
+
     for heading in Heading.all {
       if near.has(court.you.toward(heading)) { return heading }
     }
@@ -186,16 +199,62 @@ pub fn walk_toward(edit court: Court, target: Tile) -> List<Lurch> {
   claim traffic_only_advanced(old court, court) and spares_camels(old court, court)
   claim if is_at_rest(old court) { is_at_rest(court) }
 
+  // You get there if it's one step, or if there's a way and you aren't holding up any traffic.
+  claim if can_step(old court, target) {
+    court.you == target and court == after_step(old court, target)
+  }
+
+  claim if can_stroll(old court, target) {
+    court.you == target and court == you_on(old court, target)
+  }
+
+  // A walk never saves a date.
+  claim every dates: Int {
+    if can_cross(court, dates) { can_cross(old court, dates) }
+  }
+
   var lurches = List<Lurch>()
   proof walk_begins(court)
+  proof any_way_joins(ground_of(court), 0, court.you, court.you)
+  proof if can_step(court, target) { way_goes_on(ground_of(court), court.you, court.you, target) }
   while first_step(court, target) is some(heading) {
     invariant is_walk(old court, lurches, court)
+    invariant if can_step(old court, target) {
+      court == old court or (court.you == target and court == after_step(old court, target))
+    }
+
+    invariant if can_stroll(old court, target) {
+      ground_of(court) == ground_of(old court) and can_stroll(court, target)
+    }
+
+    invariant every dates: Int {
+      if can_cross(court, dates) { can_cross(old court, dates) }
+    }
 
     spec before = court
     rolled = court.step(heading) catch _ { panic("a way only crosses free tiles") }
     proof walk_goes_on(old court, lurches, before, rolled, court)
+    prove every dates: Int {
+      if can_cross(court, dates) { can_cross(before, dates) }
+    } by {
+      cross_by_step(before, court.you, dates)
+    }
+
+    proof if can_stroll(before, target) { stroll_goes_on(before, court.you, target) }
     lurches.append(rolled)
   }
 
   lurches
+}
+
+proof fn stroll_goes_on(court: Court, next: Tile, target: Tile) {
+  require can_stroll(court, target), can_step(court, next)
+  claim ground_of(after_step(court, next)) == ground_of(court)
+  claim can_stroll(after_step(court, next), target)
+
+  land = ground_of(court)
+  ways_are_shared(land, court.you, target, next)
+  way_goes_on(land, target, court.you, next)
+  ways_are_shared(land, target, next, next)
+  prove after_step(court, next) == you_on(court, next)
 }
