@@ -1,9 +1,9 @@
 // Makes a court that's worth solving. It starts with an empty one, and keeps each random change
 // that leaves the court solvable and no further from its brief.
 import random { Rng }
-import ./court { Court, Queue, Vehicle, Walls }
+import ./court { Court, Queue, Vehicle, Walls, is_at_rest }
 import ./grid { Heading, Tile }
-import ./solver { Plan, solve }
+import ./solver { Plan, leads_out, solve }
 import ./walking { Reach }
 
 // What to aim for.
@@ -26,7 +26,9 @@ const tolerable_flaws = 6  // This is less than a missing date or a missing tric
 
 // A court with the cheapest way through it. `flaws` is 0 if it meets the whole brief, and `prop` is
 // a camel that keeps the way out open, by halting another's traffic.
-pub data Draft { court: Court, plan: Plan, flaws: Int, prop: Int? }
+pub type Draft { pub readonly court: Court, pub readonly plan: Plan, flaws: Int, prop: Int? }
+  claim is_at_rest(@court)
+  claim leads_out(@court, @plan.legs, @plan.dates) and @plan.end.walls == @court.walls
 
 // If no attempt is good enough, this returns the one that came closest.
 pub fn build(brief: Brief, entry_row: Int, edit rng: Rng) -> Draft {
@@ -57,6 +59,8 @@ fn attempt(brief: Brief, entry_row: Int, edit rng: Rng) -> Draft {
 
 // Weighs how far a court falls short of the brief. It's none if it can't be solved within par.
 fn judge(court: Court, brief: Brief) -> Draft? {
+  proved require is_at_rest(court)
+
   plan = try solve(court, brief.par)
   prop = find_prop(plan.end)
   has_trick = prop is some(camel) and plan.legs.has(:offer(camel))
@@ -104,6 +108,8 @@ fn find_prop(end: Court) -> Int? {
 
 // Either nudges one queue, or takes away up to two and adds one or two.
 fn vary(draft: Draft, edit rng: Rng) -> Court {
+  claim is_at_rest(result)
+
   var queues = copy draft.court.queues, to_add = 0
   if queues.size > 0 and rng.below(2) == 0 {
     // If a prop is nudged off its seat, the trick may be to tempt it back.

@@ -197,6 +197,7 @@ pub fn Court.add_queue(edit self, queue: Queue) -> Bool {
   }
 
   claim if not result { self == old self }
+  claim if is_at_rest(old self) { is_at_rest(self) }
 
   if not @is_free(queue.ahead()) or not @has_room_for(queue) { return false }
   @queues.push(queue)

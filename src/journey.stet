@@ -30,6 +30,8 @@ pub type Journey {
   pub readonly has_fuel: Bool = false,
 }
   claim @stage < @stages.size
+  // Between moves, all traffic is at rest.
+  claim is_at_rest(@court) and every stage in @stages { is_at_rest(stage.court) }
 
 pub spec fn Journey.has_just_arrived(self) -> Bool {
   @court == @stages[@stage].court and not @has_fuel
@@ -37,6 +39,7 @@ pub spec fn Journey.has_just_arrived(self) -> Bool {
 
 pub fn Journey.new(take stages: List<Stage>) -> Journey {
   require stages.size > 0
+  proved require every stage in stages { is_at_rest(stage.court) }
   claim result.dates == (old stages).sum(stage => stage.par) + 1 and not result.has_fuel
   claim result.stage == 0 and result.has_just_arrived()
 
@@ -116,9 +119,6 @@ pub fn Journey.make(edit self, move: Move) -> List<Lurch> {
         move == Move.offer(camel) or @court.camels[camel] == seat
       }
   }
-
-  // All traffic comes to rest before the next move.
-  claim if @stage == old @stage and is_at_rest(old @court) { is_at_rest(@court) }
 
   claim if succeeds { is_true_account(old self, move, result, self) }
 
