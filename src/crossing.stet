@@ -3,7 +3,7 @@ import ./court { Court, after_offer, after_step, can_offer, can_step, is_parked,
 import ./grid { Steps, Tile, distance }
 import ./ground { ground_of }
 
-spec fn can_cross_within(moves: Int, court: Court, dates: Int) -> Bool {
+pub spec fn can_cross_within(moves: Int, court: Court, dates: Int) -> Bool {
   decreases max(moves, 0)
   claim if result { dates >= 0 }
 
@@ -25,6 +25,11 @@ pub spec fn can_cross(court: Court, dates: Int) -> Bool {
   claim if result { dates >= 0 }
 
   any moves: Steps { can_cross_within(moves.count, court, dates) }
+}
+
+// Whether this many dates will get you through, and no fewer.
+pub spec fn is_par(court: Court, par: Int) -> Bool {
+  every dates: Int { can_cross(court, dates) == (dates >= par) }
 }
 
 proof fn any_play_crosses(moves: Int, court: Court, dates: Int) {

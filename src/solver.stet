@@ -1,14 +1,16 @@
 // Finds the way through a court that takes the fewest dates.
-part proofs/plans
+part proofs/fewest, proofs/plans
 
 import ./court {
-  Court, after_offer, after_step, can_offer, can_step, is_at_rest, is_parked, you_on,
+  Court, Walls, after_offer, after_step, can_offer, can_step, is_at_rest, is_parked,
+  traffic_only_advanced, you_on,
 }
 import ./crossing {
-  can_cross, can_stroll, cross_by_offer, cross_by_staying, cross_by_step, cross_by_stroll,
+  can_cross, can_cross_within, can_stroll, cross_by_offer, cross_by_staying, cross_by_step,
+  cross_by_stroll, is_par,
 }
-import ./grid { Heading, Tile }
-import ./ground { ground_of }
+import ./grid { Heading, Steps, Tile, distance }
+import ./ground { any_way_joins, ground_of, way_goes_on, ways_are_shared }
 import ./walking { Reach }
 
 pub type Leg = walk(Tile) | offer(Int)
@@ -40,7 +42,7 @@ type Node { court: Court, parent: Int?, camel: Int?, dates: Int }
 
 type Search { nodes: List<Node>, seen: Set<List<Int>> = Set() }
   claim every node in @nodes {
-    is_at_rest(node.court) and node.court.walls == @nodes[0].court.walls
+    is_at_rest(node.court) and is_variation(@nodes[0].court, node.court)
   }
   claim every index, node in @nodes {
     match node.parent {
@@ -57,46 +59,111 @@ pub fn solve(start: Court, max_dates: Int) -> Plan? {
     leads_out(start, plan.legs, plan.dates) and plan.end.walls == start.walls
   }
 
+  // It finds a way whenever there is one, and no way takes fewer dates.
+  claim if result is some(plan) {
+    is_par(start, plan.dates)
+  } else {
+    not can_cross(start, max_dates)
+  }
+
   var search = Search { nodes: [Node { court: start, parent: none, camel: none, dates: 0 }] }
   var waiting: List<Int> = [0]
   for dates in 0..=max_dates {
     invariant search.nodes.size > 0 and search.nodes[0].court == start
     invariant all_cost(search.nodes, waiting, dates)
+    invariant others_are_done(search.nodes, waiting, [], max_dates)
+    invariant search.seen_are_done(start, dates, max_dates)
+    invariant every fewer in 0..dates { not can_cross(start, fewer) }
 
     var after_an_offer = List<Int>()
     while waiting.pop() is some(index) {
       invariant search.nodes.size > 0 and search.nodes[0].court == start
       invariant all_cost(search.nodes, waiting, dates)
       invariant all_cost(search.nodes, after_an_offer, dates + 1)
+      invariant others_are_done(search.nodes, waiting, after_an_offer, max_dates)
+      invariant search.seen_are_done(start, dates, max_dates)
 
-      court = copy search.nodes[index].court
-      reach = Reach.of(court)
+      if search.visit(index, max_dates, edit waiting, edit after_an_offer) {
+        legs = search.legs_to(index)
+        prove every pocket: Int {
+          if pocket >= dates { can_cross(start, pocket) }
+        } by {
+          plan_crosses(start, legs, dates, pocket)
+        }
 
-      // Walking changes nothing unless you're holding up traffic, and then each step counts.
-      is_holding = court.is_held_up_by_you()
-      if not search.seen.add(
-        fingerprint(court, if is_holding { court.you } else { reach.corner() })
-      ) {
-        continue
+        return Plan { legs, dates, end: search.nodes[index].court }
       }
-
-      threshold = court.walls.threshold()
-      if court.you == threshold or (not is_holding and reach.has(threshold)) {
-        return Plan { legs: search.legs_to(index), dates, end: court }
-      }
-
-      if is_holding { search.add_steps(court, index, edit waiting) }
-      if dates < max_dates { search.add_offers(court, index, reach, edit after_an_offer) }
     }
 
+    proof pocket_is_too_small(search.nodes, start, dates, max_dates)
+    proof all_stay_done(search.nodes, search.nodes, dates, dates + 1, max_dates)
     waiting = after_an_offer
   }
 
   none
 }
 
+// Returns true if you could walk out from this node. Otherwise it adds the nodes that follow from
+// it, unless it has seen one like it before.
+fn Search.visit(
+  edit self,
+  index: Int,
+  max_dates: Int,
+  edit waiting: List<Int>,
+  edit after_an_offer: List<Int>,
+) -> Bool {
+  proved require 0 <= index < @nodes.size
+  spec start = (old @nodes)[0].court
+  spec node = (old @nodes)[index]
+  proved require @seen_are_done(start, node.dates, max_dates)
+  proved require all_cost(@nodes, waiting, node.dates)
+    and all_cost(@nodes, after_an_offer, node.dates + 1)
+  proved require others_are_done(@nodes, waiting + [index], after_an_offer, max_dates)
+  claim (old @nodes).is_prefix_of(@nodes)
+  claim all_cost(@nodes, waiting, node.dates) and all_cost(@nodes, after_an_offer, node.dates + 1)
+  claim if result { is_way_out(node.court) }
+  claim result or @seen_are_done(start, node.dates, max_dates)
+  claim result or others_are_done(@nodes, waiting, after_an_offer, max_dates)
+
+  court = copy @nodes[index].court
+  dates = @nodes[index].dates
+  reach = Reach.of(court)
+
+  // Walking changes nothing unless you're holding up traffic, and then each step counts.
+  is_holding = court.is_held_up_by_you()
+  prove is_holding == not is_parked(court)
+  you = if is_holding { court.you } else { reach.corner() }
+  numbers = fingerprint(court, you)
+  spec typical = you_on(court, you)
+  prove is_alike(court, typical) and stands_for(numbers, start, typical)
+  proof done_alike(@nodes, court, typical, dates, max_dates)
+  if not @seen.add(numbers) { return false }
+
+  threshold = court.walls.threshold()
+  if court.you == threshold or (not is_holding and reach.has(threshold)) { return true }
+
+  if is_holding { @add_steps(court, index, edit waiting) }
+  spec stepped = @nodes
+  if dates < max_dates { @add_offers(court, index, reach, edit after_an_offer) }
+  proof {
+    prove every each in stepped { @nodes.has(each) }
+    becomes_done(@nodes, index, court, dates, max_dates)
+    done_alike(@nodes, court, typical, dates, max_dates)
+    all_stay_done(old @nodes, @nodes, dates, dates, max_dates)
+    prove every other: Court {
+      if stands_for(numbers, start, other) { other == typical }
+    } by {
+      fingerprints_differ(start, numbers, other, typical)
+    }
+  }
+
+  false
+}
+
 // Tells apart the courts of one search, in which only camels, queues' heads and you can move.
 fn fingerprint(court: Court, you: Tile) -> List<Int> {
+  claim is_fingerprint(result, court, you)
+
   width = court.walls.width
   var numbers = List<Int>()
   numbers.reserve(court.camels.size + court.queues.size + 1)
@@ -110,8 +177,13 @@ fn Search.add(edit self, take node: Node, edit waiting: List<Int>) {
   proved require node.parent is some(parent)
     and @nodes.get(parent) is some(from)
     and follows(from, node)
-    and node.court.walls == from.court.walls
+    and is_variation(from.court, node.court)
   proved require is_at_rest(node.court)
+  claim @nodes == old @nodes + [node] and waiting == old waiting + [(old @nodes).size]
+  claim is_found(@nodes, node.court, node.dates)
+  claim every court: Court {
+    if is_found(old @nodes, court, node.dates) { is_found(@nodes, court, node.dates) }
+  }
 
   waiting.push(@nodes.size)
   @nodes.push(node)
@@ -120,10 +192,15 @@ fn Search.add(edit self, take node: Node, edit waiting: List<Int>) {
 fn Search.add_steps(edit self, court: Court, parent: Int, edit waiting: List<Int>) {
   proved require is_unfinished(@nodes, parent, court)
   claim has_grown(old self, old waiting, self, waiting, (old @nodes)[parent].dates)
+  claim steps_are_found(@nodes, court, (old @nodes)[parent].dates)
 
   dates = @nodes[parent].dates
-  for heading in Heading.all {
+  for tried, heading in Heading.all {
     invariant has_grown(old self, old waiting, self, waiting, dates)
+    invariant every i in 0..tried {
+      spec tile = court.you.toward(Heading.all[i])
+      if can_step(court, tile) { is_found(@nodes, after_step(court, tile), dates) }
+    }
 
     var next = copy court
     _ = next.step(heading) catch _ { continue }
@@ -136,23 +213,48 @@ fn Search.add_offers(edit self, court: Court, parent: Int, reach: Reach, edit wa
   proved require every tile: Tile { reach.has(tile) == ground_of(court).joins(court.you, tile) }
   proved require not can_stroll(court, court.walls.threshold())
   claim has_grown(old self, old waiting, self, waiting, (old @nodes)[parent].dates + 1)
+  claim every camel in 0..court.camels.size {
+    offers_are_found(@nodes, court, camel, (old @nodes)[parent].dates + 1)
+  }
 
   dates = @nodes[parent].dates + 1
   is_holding = court.is_held_up_by_you()
   for camel, seat in court.camels {
     invariant has_grown(old self, old waiting, self, waiting, dates)
+    invariant every earlier in 0..camel { offers_are_found(@nodes, court, earlier, dates) }
 
-    for heading in Heading.all {
+    for tried, heading in Heading.all {
       invariant has_grown(old self, old waiting, self, waiting, dates)
+      invariant every earlier in 0..camel { offers_are_found(@nodes, court, earlier, dates) }
+      invariant every i in 0..tried {
+        offer_is_found(@nodes, court, camel, seat.toward(Heading.all[i]), dates)
+      }
 
       stand = seat.toward(heading, 2)
+      spec landing = seat.toward(heading)
+      prove every other: Court {
+        if is_alike(court, other) and can_offer(other, camel, landing) {
+          other == you_on(court, stand)
+            and other.you == stand
+            and reach.has(stand)
+            and reach.has(landing)
+        }
+      } by {
+        any_way_joins(ground_of(court), 0, court.you, court.you)
+        way_goes_on(ground_of(court), court.you, other.you, landing)
+      }
+
       if not reach.has(stand) or not reach.has(seat.toward(heading)) { continue }
       if is_holding and stand != court.you { continue }
       var next = court.with_you_at(stand)
       prove next == you_on(court, stand)
       _ = next.tempt(camel) catch _ { panic("the camel has room to step") }
+      prove next.camels[camel] == landing
       @add(Node { court: next, parent, camel, dates }, edit waiting)
+      prove is_found(@nodes, after_offer(you_on(court, stand), camel, landing), dates)
     }
+
+    proof four_sides_are_all(@nodes, court, camel, dates)
   }
 }
 

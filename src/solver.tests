@@ -1,4 +1,4 @@
-import ./fixtures { at, court_with, lorries, scattered_court }
+import ./fixtures { at, court_in_the_road, court_with, lorries, scattered_court }
 import ./walking { walk_toward }
 
 test "an open court takes no dates" {
@@ -38,24 +38,39 @@ fn fewest_dates_slowly(start: Court, max_dates: Int) -> Int? {
   none
 }
 
+// Returns the dates that the court takes, if that's 4 or fewer.
+fn check_solver(start: Court) -> Int? {
+  found = solve(start, 4)
+  expect found?.dates == fewest_dates_slowly(start, 4)
+  plan = try found
+  var court = copy start
+  for leg in plan.legs {
+    match leg {
+      :walk(tile) => _ = walk_toward(edit court, tile)
+      :offer(camel) => _ = court.tempt(camel)
+    }
+  }
+
+  expect court.you == court.walls.threshold()
+  expect plan.legs.count(leg => leg is :offer(_)) == plan.dates
+  plan.dates
+}
+
 test "the solver takes as few dates as a slow search, and its plan works" {
   var courts_by_dates = [0; 5]
   for seed in 0..3000 {
-    var court = scattered_court(seed)
-    found = solve(court, 4)
-    expect found?.dates == fewest_dates_slowly(court, 4)
-    plan = found else continue
-    for leg in plan.legs {
-      match leg {
-        :walk(tile) => _ = walk_toward(edit court, tile)
-        :offer(camel) => _ = court.tempt(camel)
-      }
-    }
-
-    expect court.you == court.walls.threshold()
-    expect plan.legs.count(leg => leg is :offer(_)) == plan.dates
-    courts_by_dates[plan.dates] += 1
+    if check_solver(scattered_court(seed)) is some(dates) { courts_by_dates[dates] += 1 }
   }
 
   expect courts_by_dates.all(count => count > 0)
+}
+
+test "that holds too if you start out holding up traffic" {
+  var with_offers = 0
+  for seed in 0..3000 {
+    court = court_in_the_road(seed)
+    if court.is_held_up_by_you() and check_solver(court) is some(1..=4) { with_offers += 1 }
+  }
+
+  expect with_offers > 0
 }

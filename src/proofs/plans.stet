@@ -89,7 +89,7 @@ proof fn plan_from_parent(parent: Node, node: Node, legs: [Leg], dates: Int) {
   }
 }
 
-pub proof fn plan_crosses(court: Court, legs: [Leg], dates: Int, pocket: Int) {
+proof fn plan_crosses(court: Court, legs: [Leg], dates: Int, pocket: Int) {
   require leads_out(court, legs, dates), dates <= pocket
   decreases legs.size
   claim can_cross(court, pocket)
