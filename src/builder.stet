@@ -32,6 +32,8 @@ pub type Draft { pub readonly court: Court, pub readonly plan: Plan, flaws: Int,
 
 // If no attempt is good enough, this returns the one that came closest.
 pub fn build(brief: Brief, entry_row: Int, edit rng: Rng) -> Draft {
+  claim result.court.walls.width == brief.width and result.court.you.x == 0
+
   var best = attempt(brief, entry_row, edit rng)
   for _ in 1..max_attempts {
     if best.flaws <= tolerable_flaws { break }
@@ -108,7 +110,7 @@ fn find_prop(end: Court) -> Int? {
 
 // Either nudges one queue, or takes away up to two and adds one or two.
 fn vary(draft: Draft, edit rng: Rng) -> Court {
-  claim is_at_rest(result)
+  claim is_at_rest(result) and result.walls == draft.court.walls and result.you.x == 0
 
   var queues = copy draft.court.queues, to_add = 0
   if queues.size > 0 and rng.below(2) == 0 {

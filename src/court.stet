@@ -115,6 +115,8 @@ pub type Court {
   claim @walls.enclose(@you)
   claim every camel in @camels { @walls.enclose(camel) }
   claim every queue in @queues { is_enclosed(@walls, queue) }
+  // Every camel has a queue.
+  claim @camels.size <= @queues.size
 
 pub fn Court.new(walls: Walls) -> Court { Court { walls, you: Tile { x: 0, y: walls.entry_row } } }
 
@@ -219,6 +221,7 @@ fn Court.roll(edit self, queue: Int) -> Lurch? {
   var tiles = 0
   loop {
     invariant rolled(self, queue) == rolled(old self, queue)
+    invariant tiles == distance(from, @queues[queue].head)
     decreases slack(self)
 
     ahead = @queues[queue].ahead()
@@ -267,6 +270,7 @@ pub fn Court.step(edit self, heading: Heading) -> List<Lurch> {
   // Queues roll in their proper order, and not for ever.
   claim if succeeds { self == after_step(old self, @you) }
   claim terminates
+  claim never panics
 
   next = @you.toward(heading)
   if @obstacle_at(next) is some(obstacle) { fail obstacle }
@@ -321,6 +325,7 @@ pub fn Court.tempt(edit self, camel: Int) -> List<Lurch> {
   }
 
   claim terminates
+  claim never panics
 
   landing = @landing(camel) else fail OutOfReach {}
   @camels[camel] = landing

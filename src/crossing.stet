@@ -74,6 +74,11 @@ pub spec fn can_stroll(court: Court, tile: Tile) -> Bool {
   is_parked(court) and ground_of(court).joins(court.you, tile)
 }
 
+// Whether a walk to this tile is sure to get there, with the same effect as one long step.
+pub spec fn can_walk(court: Court, tile: Tile) -> Bool {
+  can_step(court, tile) or (tile != court.you and can_stroll(court, tile))
+}
+
 pub proof fn cross_by_stroll(court: Court, tile: Tile, dates: Int) {
   require can_stroll(court, tile)
   claim if can_cross(you_on(court, tile), dates) { can_cross(court, dates) }

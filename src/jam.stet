@@ -1,9 +1,14 @@
 // Turns a seed into the three courts, with the moves that solve them.
+part proofs/solution
+
 import cores
 import random
-import ./builder { Brief }
+import ./builder { Brief, Draft }
+import ./court { Court, after_offer, after_step, can_offer }
+import ./crossing { can_walk }
+import ./grid { Tile }
 import ./journey { Journey, Move, Stage }
-import ./solver { Plan }
+import ./solver { Leg, Plan, leads_out }
 
 // The first court teaches the rules, so it can do without the trick.
 const briefs = [
@@ -15,6 +20,7 @@ const briefs = [
 pub data Jam { start: Journey, solution: List<Move> }
 
 pub fn generate(seed: Int) -> Jam {
+  // Every jam can be solved, with one date left for Her Majesty.
   claim is_solution(result.start, result.solution)
 
   drafts = cores.map([0, 1, 2], number => {
@@ -25,14 +31,23 @@ pub fn generate(seed: Int) -> Jam {
   start = Journey.new(drafts.map(draft => Stage { court: draft.court, par: draft.plan.dates }))
   solution = drafts.flat_map(draft => moves_for(draft.plan)) + [Move.offer_to_majesty]
 
-  if not is_solution(start, solution) { panic("the solver's moves don't solve this jam") }
+  prove every draft in drafts { draft.court.you != draft.court.walls.threshold() }
+  prove every draft in drafts { moves_for(draft.plan) == as_moves(draft.plan.legs) }
+  prove solution == all_moves(drafts)
+  proof plans_win(drafts, start.stages)
   Jam { start, solution }
 }
 
 // A plan's moves, which end by going to the gate.
 pub fn moves_for(plan: Plan) -> List<Move> {
+  claim if plan.legs.last() == Leg.walk(plan.end.walls.threshold()) {
+    result == as_moves(plan.legs)
+  }
+
   var moves = List<Move>()
-  for leg in plan.legs {
+  for done, leg in plan.legs {
+    invariant moves.size == done and every i in 0..done { moves[i] == as_move(plan.legs[i]) }
+
     match leg {
       :walk(tile) => moves.push(:walk(tile))
       :offer(camel) => moves.push(:offer(camel))
@@ -45,8 +60,14 @@ pub fn moves_for(plan: Plan) -> List<Move> {
 
 // Whether these moves are all allowed, and get you fuel in return for your very last date.
 fn is_solution(start: Journey, moves: [Move]) -> Bool {
+  claim if is_won_by(start, moves) { result }
+  claim never panics
+
   var journey = copy start
-  for move in moves {
+  for done, move in moves {
+    invariant if is_won_by(start, moves) { is_won_by(journey, moves[done..]) }
+
+    prove moves[done..][1..] == moves[done + 1..]
     _ = journey.make(move) catch _ { return false }
   }
 

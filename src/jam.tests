@@ -9,6 +9,7 @@ test "a jam has three ever tighter courts, and leaves one date for Her Majesty" 
   var journey = copy jam.start
   for move in jam.solution[..jam.solution.size - 1] { _ = journey.make(move) }
   expect journey.is_beside_majesty() and journey.dates == 1
+  expect is_solution(jam.start, jam.solution)
 }
 
 test "a seed always gives the same jam, and another seed gives another" {

@@ -1,8 +1,9 @@
 // The way from the first court to the pump, and what each move costs.
 import ./court {
-  Court, Lurch, Obstacle, is_at_rest, is_offer, is_step, is_walk, spares_camels,
-  traffic_only_advanced,
+  Court, Lurch, Obstacle, after_offer, after_step, can_offer, is_at_rest, is_offer, is_step,
+  is_walk, spares_camels, traffic_only_advanced,
 }
+import ./crossing { can_walk }
 import ./grid { Heading, Tile, distance }
 import ./walking { Reach, walk_toward }
 
@@ -41,7 +42,7 @@ pub fn Journey.new(take stages: List<Stage>) -> Journey {
   require stages.size > 0
   proved require every stage in stages { is_at_rest(stage.court) }
   claim result.dates == (old stages).sum(stage => stage.par) + 1 and not result.has_fuel
-  claim result.stage == 0 and result.has_just_arrived()
+  claim result.stages == stages and result.stage == 0 and result.has_just_arrived()
 
   Journey {
     court: stages[0].court,
@@ -88,6 +89,7 @@ pub spec fn is_true_account(before: Journey, move: Move, lurches: [Lurch], after
 // Makes a move and returns the lurches that it caused in the court where it began, or fails with a
 // Refusal.
 pub fn Journey.make(edit self, move: Move) -> List<Lurch> {
+  claim never panics
   claim if fails { self == old self }
 
   // An offer costs one date, and nothing else costs any.
@@ -121,6 +123,30 @@ pub fn Journey.make(edit self, move: Move) -> List<Lurch> {
   }
 
   claim if succeeds { is_true_account(old self, move, result, self) }
+
+  // A move that the rules allow is never refused.
+  spec before = old @court
+  spec threshold = before.walls.threshold()
+  claim if not old @has_fuel and move is :walk(tile) and can_walk(before, tile) {
+    succeeds and @court == after_step(before, tile)
+  }
+
+  claim if not old @has_fuel and move is :to_gate and can_walk(before, threshold) {
+    succeeds
+      and if (old self).is_in_last_court() {
+        @court == after_step(before, threshold)
+      } else {
+        @stage == old @stage + 1
+      }
+  }
+
+  claim if not old @has_fuel and move is :offer(camel) and old @dates >= 1 {
+    every landing: Tile {
+      if can_offer(before, camel, landing) {
+        succeeds and @court == after_offer(before, camel, landing)
+      }
+    }
+  }
 
   // No court is skipped.
   claim @stages == old @stages and old @stage <= @stage <= old @stage + 1

@@ -12,7 +12,7 @@ spec fn room_ahead(walls: Walls, queue: Queue) -> Int {
 }
 
 // Every roll uses some of this up, which is why traffic comes to rest.
-pub spec fn slack(court: Court) -> Int {
+spec fn slack(court: Court) -> Int {
   claim result >= 0
 
   court.queues.sum(queue => room_ahead(court.walls, queue))
@@ -25,6 +25,7 @@ spec fn is_loose(court: Court, number: Int) -> Bool {
 spec fn rolled(court: Court, number: Int) -> Court {
   decreases slack(court)
   claim if is_loose(court, number) { slack(result) < slack(court) } else { result == court }
+  claim result.you == court.you and result.walls == court.walls
 
   if not is_loose(court, number) { return court }
   queue = court.queues[number]
@@ -36,6 +37,7 @@ spec fn rolled(court: Court, number: Int) -> Court {
 spec fn settled(court: Court) -> Court {
   decreases slack(court)
   claim if is_at_rest(court) { result == court } else { slack(result) < slack(court) }
+  claim result.you == court.you and result.walls == court.walls
 
   first = court.queues.find_where(queue => is_vacant(court, queue.ahead())) else return court
   settled(rolled(court, first))

@@ -6,8 +6,8 @@ import ./court {
   traffic_only_advanced, you_on,
 }
 import ./crossing {
-  can_cross, can_cross_within, can_stroll, cross_by_offer, cross_by_staying, cross_by_step,
-  cross_by_stroll, is_par,
+  can_cross, can_cross_within, can_stroll, can_walk, cross_by_offer, cross_by_staying,
+  cross_by_step, cross_by_stroll, is_par,
 }
 import ./grid { Heading, Steps, Tile, distance }
 import ./ground { any_way_joins, ground_of, way_goes_on, ways_are_shared }
@@ -22,13 +22,13 @@ pub data Plan { legs: List<Leg>, dates: Int, end: Court }
 pub spec fn leads_out(court: Court, legs: [Leg], dates: Int) -> Bool {
   decreases legs.size
   claim if result { dates >= 0 }
+  claim if result and legs.last() is some(last) { last == Leg.walk(court.walls.threshold()) }
 
   if court.you == court.walls.threshold() { return legs.is_empty() and dates == 0 }
   match legs.first() {
     none => false
-    some(:walk(tile)) => tile != court.you
-      and (can_step(court, tile) or can_stroll(court, tile))
-      and leads_out(after_step(court, tile), legs[1..], dates)
+    some(:walk(tile)) =>
+      can_walk(court, tile) and leads_out(after_step(court, tile), legs[1..], dates)
     some(:offer(camel)) => any landing: Tile {
       can_offer(court, camel, landing)
         and leads_out(after_offer(court, camel, landing), legs[1..], dates - 1)

@@ -15,12 +15,14 @@ fn Tiles.has(self, tile: Tile) -> Bool {
 }
 
 fn Tiles.flip(edit self, tile: Tile) {
+  proved require 0 <= tile.x < max_side and 0 <= tile.y < max_side
   claim every other: Tile { @has(other) == ((old self).has(other) != (other == tile)) }
 
   @rows[tile.y] ^= u16(1) << tile.x
 }
 
 fn only(tile: Tile) -> Tiles {
+  proved require 0 <= tile.x < max_side and 0 <= tile.y < max_side
   claim every other: Tile { result.has(other) == (other == tile) }
 
   var tiles = Tiles {}
@@ -98,6 +100,11 @@ pub type Reach { tiles: Tiles }
 
 pub fn Reach.of(court: Court) -> Reach {
   claim every tile: Tile { result.has(tile) == ground_of(court).joins(court.you, tile) }
+  claim every tile: Tile {
+    if can_step(court, tile) { result.has(tile) }
+  }
+
+  claim never panics
 
   spec land = ground_of(court)
   open = open_tiles(court)
@@ -194,6 +201,7 @@ fn first_step(court: Court, target: Tile) -> Heading? {
 // Walks you toward a tile by a shortest way, for as long as there is one. Traffic that you were
 // holding up may cut you off, so this looks again after each step.
 pub fn walk_toward(edit court: Court, target: Tile) -> List<Lurch> {
+  claim never panics
   claim is_walk(old court, result, court)
   claim court.camels == (old court).camels
   claim traffic_only_advanced(old court, court) and spares_camels(old court, court)
