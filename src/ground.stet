@@ -35,6 +35,38 @@ pub spec fn Ground.joins(self, from: Tile, to: Tile) -> Bool {
   any steps: Steps { @joins_within(steps.count, from, to) }
 }
 
+// The fewest steps from one tile to the other, or `limit` if that's less.
+pub spec fn Ground.steps_between(self, from: Tile, to: Tile, limit: Int) -> Int {
+  decreases max(limit, 0)
+  claim 0 <= result <= max(limit, 0)
+
+  if limit <= 0 { return 0 }
+  if @joins_within(limit - 1, from, to) { @steps_between(from, to, limit - 1) } else { limit }
+}
+
+pub proof fn steps_are_fewest(ground: Ground, from: Tile, to: Tile, limit: Int, steps: Int) {
+  require 0 <= steps < limit
+  decreases limit
+  claim ground.joins_within(steps, from, to) == (ground.steps_between(from, to, limit) <= steps)
+
+  if ground.joins_within(steps, from, to) { spare_steps(ground, steps, limit - 1, from, to) }
+  if steps < limit - 1 { steps_are_fewest(ground, from, to, limit - 1, steps) }
+}
+
+pub proof fn spare_steps(ground: Ground, steps: Int, more: Int, from: Tile, to: Tile) {
+  require ground.joins_within(steps, from, to), steps <= more
+  decreases max(steps, 0)
+  claim ground.joins_within(more, from, to)
+
+  prove every via: Tile {
+    if steps > 0 and ground.joins_within(steps - 1, from, via) {
+      ground.joins_within(more - 1, from, via)
+    }
+  } by {
+    spare_steps(ground, steps - 1, more - 1, from, via)
+  }
+}
+
 pub proof fn any_way_joins(ground: Ground, steps: Int, from: Tile, to: Tile) {
   require ground.joins_within(steps, from, to)
   claim ground.joins(from, to)

@@ -62,6 +62,7 @@ pub fn moves_for(plan: Plan) -> List<Move> {
 fn is_solution(start: Journey, moves: [Move]) -> Bool {
   claim if is_won_by(start, moves) { result }
   claim never panics
+  claim terminates
 
   var journey = copy start
   for done, move in moves {

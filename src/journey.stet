@@ -90,6 +90,7 @@ pub spec fn is_true_account(before: Journey, move: Move, lurches: [Lurch], after
 // Refusal.
 pub fn Journey.make(edit self, move: Move) -> List<Lurch> {
   claim never panics
+  claim terminates
   claim if fails { self == old self }
 
   // An offer costs one date, and nothing else costs any.

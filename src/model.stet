@@ -12,7 +12,7 @@ spec fn room_ahead(walls: Walls, queue: Queue) -> Int {
 }
 
 // Every roll uses some of this up, which is why traffic comes to rest.
-spec fn slack(court: Court) -> Int {
+pub spec fn slack(court: Court) -> Int {
   claim result >= 0
 
   court.queues.sum(queue => room_ahead(court.walls, queue))

@@ -1,11 +1,15 @@
 // Finding your way on foot. Building a court does this about a million times, so it works on bits.
+part proofs/ways
+
 import ./court {
-  Court, Lurch, after_step, can_step, is_at_rest, is_under, is_walk, max_side, spares_camels,
+  Court, Lurch, after_step, can_step, is_at_rest, is_under, is_walk, max_side, slack, spares_camels,
   traffic_only_advanced, walk_begins, walk_goes_on, you_on,
 }
 import ./crossing { can_cross, can_stroll, cross_by_step }
 import ./grid { Heading, Steps, Tile, distance }
-import ./ground { Ground, any_way_joins, ground_of, way_goes_on, ways_are_shared }
+import ./ground {
+  Ground, any_way_joins, ground_of, spare_steps, steps_are_fewest, way_goes_on, ways_are_shared,
+}
 
 // A set of tiles, with a number for each row and a bit for each column.
 type Tiles { rows: [u16; max_side] = [0; max_side] }
@@ -105,6 +109,7 @@ pub fn Reach.of(court: Court) -> Reach {
   }
 
   claim never panics
+  claim terminates
 
   spec land = ground_of(court)
   open = open_tiles(court)
@@ -116,7 +121,10 @@ pub fn Reach.of(court: Court) -> Reach {
       if tiles.has(tile) { land.joins(court.you, tile) }
     }
 
+    decreases max_weight - tiles.weight()
+
     wider = tiles.spread(open)
+    proof more_tiles_weigh_more(tiles, wider)
     if wider == tiles {
       prove every tile: Tile {
         every steps: Steps {
@@ -143,25 +151,6 @@ pub fn Reach.of(court: Court) -> Reach {
   }
 }
 
-// If no step leads out of a set of tiles, then no way does.
-proof fn no_way_leaves(tiles: Tiles, land: Ground, steps: Int, from: Tile, to: Tile) {
-  require every a: Tile {
-    every b: Tile {
-      if tiles.has(a) and distance(a, b) == 1 and land.is_open(b) { tiles.has(b) }
-    }
-  }
-
-  require tiles.has(from), land.joins_within(steps, from, to)
-  decreases max(steps, 0)
-  claim tiles.has(to)
-
-  prove every via: Tile {
-    if steps > 0 and land.joins_within(steps - 1, from, via) { tiles.has(via) }
-  } by {
-    no_way_leaves(tiles, land, steps - 1, from, via)
-  }
-}
-
 pub fn Reach.has(self, tile: Tile) -> Bool { @tiles.has(tile) }
 
 // The first of its tiles in reading order, which is the same wherever in it you stand.
@@ -174,27 +163,43 @@ pub fn Reach.corner(self) -> Tile {
 
 // The first step of a shortest way. It's none if you're there already, or can't get there.
 fn first_step(court: Court, target: Tile) -> Heading? {
-  claim (result is not none) == (target != court.you and ground_of(court).joins(court.you, target))
-  claim if result is some(heading) { can_step(court, court.you.toward(heading)) }
-  claim if result is some(heading) and can_step(court, target) {
-    court.you.toward(heading) == target
+  spec land = ground_of(court)
+  claim (result is not none) == (target != court.you and land.joins(court.you, target))
+  claim if result is some(heading) {
+    spec next = court.you.toward(heading)
+    can_step(court, next)
+      and (next == target or not can_step(court, target))
+      and land.steps_between(target, next, max_weight)
+        < land.steps_between(target, court.you, max_weight)
   }
+
+  claim terminates
 
   if target == court.you or not Reach.of(court).has(target) { return none }
   open = open_tiles(court)
   var near = only(target)
+  spec var steps = 0
+  proof ways_are_shared(land, court.you, target, target)
   loop {
-    invariant every tile: Tile {
-      if near.has(tile) { open.has(tile) }
-    }
-
+    invariant is_all_within(near, land, steps, target) and not near.has(court.you)
+    invariant 0 <= steps <= near.weight()
     invariant if can_step(court, target) { near == only(target) }
+    decreases max_weight - near.weight()
 
     for heading in Heading.all {
+      proof steps_are_fewest(land, target, court.you, max_weight, steps)
+      proof steps_are_fewest(land, target, court.you.toward(heading), max_weight, steps)
       if near.has(court.you.toward(heading)) { return heading }
     }
 
+    prove not near.has(court.you.toward(:north))
+      and not near.has(court.you.toward(:east))
+      and not near.has(court.you.toward(:south))
+      and not near.has(court.you.toward(:west))
+    spec nearer = near
     near = near.spread(open)
+    proof one_step_farther(nearer, near, land, steps, target, court.you)
+    spec steps += 1
   }
 }
 
@@ -202,6 +207,7 @@ fn first_step(court: Court, target: Tile) -> Heading? {
 // holding up may cut you off, so this looks again after each step.
 pub fn walk_toward(edit court: Court, target: Tile) -> List<Lurch> {
   claim never panics
+  claim terminates
   claim is_walk(old court, result, court)
   claim court.camels == (old court).camels
   claim traffic_only_advanced(old court, court) and spares_camels(old court, court)
@@ -239,6 +245,8 @@ pub fn walk_toward(edit court: Court, target: Tile) -> List<Lurch> {
       if can_cross(court, dates) { can_cross(old court, dates) }
     }
 
+    decreases (slack(court), ground_of(court).steps_between(target, court.you, max_weight))
+
     spec before = court
     rolled = court.step(heading) catch _ { panic("a way only crosses free tiles") }
     proof walk_goes_on(old court, lurches, before, rolled, court)
@@ -249,20 +257,9 @@ pub fn walk_toward(edit court: Court, target: Tile) -> List<Lurch> {
     }
 
     proof if can_stroll(before, target) { stroll_goes_on(before, court.you, target) }
+    prove slack(court) < slack(before) or ground_of(court) == ground_of(before)
     lurches.append(rolled)
   }
 
   lurches
-}
-
-proof fn stroll_goes_on(court: Court, next: Tile, target: Tile) {
-  require can_stroll(court, target), can_step(court, next)
-  claim ground_of(after_step(court, next)) == ground_of(court)
-  claim can_stroll(after_step(court, next), target)
-
-  land = ground_of(court)
-  ways_are_shared(land, court.you, target, next)
-  way_goes_on(land, target, court.you, next)
-  ways_are_shared(land, target, next, next)
-  prove after_step(court, next) == you_on(court, next)
 }
