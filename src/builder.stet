@@ -2,6 +2,7 @@
 // that leaves the court solvable and no further from its brief.
 import random { Rng }
 import ./court { Court, Queue, Vehicle, Walls, is_at_rest }
+import ./crossing { is_par }
 import ./grid { Heading, Tile }
 import ./solver { Plan, leads_out, solve }
 import ./walking { Reach }
@@ -27,7 +28,7 @@ const tolerable_flaws = 6  // This is less than a missing date or a missing tric
 // A court with the cheapest way through it. `flaws` is 0 if it meets the whole brief, and `prop` is
 // a camel that keeps the way out open, by halting another's traffic.
 pub type Draft { pub readonly court: Court, pub readonly plan: Plan, flaws: Int, prop: Int? }
-  claim is_at_rest(@court)
+  claim is_at_rest(@court) and is_par(@court, @plan.dates)
   claim leads_out(@court, @plan.legs, @plan.dates) and @plan.end.walls == @court.walls
 
 // If no attempt is good enough, this returns the one that came closest.

@@ -19,6 +19,8 @@ pub type Game {
   herald: Herald,
   pub readonly has_quit: Bool = false,
 }
+  // No command changes the jam.
+  claim every method { @history.now.stages == (old @history).now.stages }
 
 // The answer to one line, so far. `dust` is the lurches to show on the map.
 type Reply { lines: List<Text> = [], needs_map: Bool = false, dust: List<Lurch> = [] }

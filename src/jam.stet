@@ -22,6 +22,7 @@ pub data Jam { start: Journey, solution: List<Move> }
 pub fn generate(seed: Int) -> Jam {
   // Every jam can be solved, with one date left for Her Majesty.
   claim is_solution(result.start, result.solution)
+  claim result.start.is_fair()
 
   drafts = cores.map([0, 1, 2], number => {
     var rng = random.stream(seed, number)

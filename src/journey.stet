@@ -3,7 +3,7 @@ import ./court {
   Court, Lurch, Obstacle, after_offer, after_step, can_offer, is_at_rest, is_offer, is_step,
   is_walk, spares_camels, traffic_only_advanced,
 }
-import ./crossing { can_walk }
+import ./crossing { can_cross, can_walk, cross_by_offer, cross_by_staying, cross_by_step, is_par }
 import ./grid { Heading, Tile, distance }
 import ./walking { Reach, walk_toward }
 
@@ -33,6 +33,19 @@ pub type Journey {
   claim @stage < @stages.size
   // Between moves, all traffic is at rest.
   claim is_at_rest(@court) and every stage in @stages { is_at_rest(stage.court) }
+  // However you play, you never have a date to spare, so the one that buys fuel is your last.
+  claim if @is_fair() { not can_cross(@court, @exact_allowance() - 1) }
+  claim if @is_fair() and @has_fuel { @dates == 0 }
+
+// Whether each court takes just the dates that its par says. That's true of every seeded jam.
+pub spec fn Journey.is_fair(self) -> Bool {
+  every stage in @stages { is_par(stage.court, stage.par) }
+}
+
+// As `allowance`, but it can't overflow.
+pub spec fn Journey.exact_allowance(self) -> Int {
+  @dates - @stages[@stage + 1..].sum(stage => stage.par) - 1
+}
 
 pub spec fn Journey.has_just_arrived(self) -> Bool {
   @court == @stages[@stage].court and not @has_fuel
@@ -169,7 +182,9 @@ fn Journey.step(edit self, heading: Heading) -> List<Lurch> {
     return []
   }
 
-  @court.step(heading) catch obstacle { fail Refusal.blocked(obstacle) }
+  lurches = @court.step(heading) catch obstacle { fail Refusal.blocked(obstacle) }
+  proof cross_by_step(old @court, @court.you, (old self).exact_allowance() - 1)
+  lurches
 }
 
 fn Journey.walk(edit self, tile: Tile) -> List<Lurch> {
@@ -190,7 +205,9 @@ fn Journey.go_to_gate(edit self) -> List<Lurch> {
 
 fn Journey.enter_next_court(edit self) {
   require not @is_in_last_court()
+  proved require @is_on_threshold()
 
+  proof cross_by_staying(@court, @exact_allowance() - 1)
   @stage += 1
   @court = @stages[@stage].court
 }
@@ -198,6 +215,7 @@ fn Journey.enter_next_court(edit self) {
 fn Journey.offer(edit self, camel: Int) -> List<Lurch> {
   if @dates == 0 { fail Refusal.no_dates }
   lurches = @court.tempt(camel) catch _ { fail Refusal.out_of_reach(camel) }
+  proof cross_by_offer(old @court, camel, @court.camels[camel], (old self).exact_allowance() - 1)
   @dates -= 1
   lurches
 }
@@ -205,6 +223,7 @@ fn Journey.offer(edit self, camel: Int) -> List<Lurch> {
 fn Journey.offer_to_majesty(edit self) -> List<Lurch> {
   if not @is_beside_majesty() { fail Refusal.far_from_majesty }
   if @dates == 0 { fail Refusal.no_dates }
+  proof cross_by_staying(@court, @exact_allowance() - 1)
   @dates -= 1
   @has_fuel = true
   []

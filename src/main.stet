@@ -29,6 +29,9 @@ fn print_all(lines: [Text]) {
 }
 
 fn main() -> u8 {
+  // So the claims about fair jams hold of every one that's played.
+  claim before Game.new(start, _, _) { start.is_fair() }
+
   options = cli.read<Options>("majesty") catch e { return cli.report(e) }
   seed = options.seed else Random.below(drawn_seeds)
 

@@ -1,4 +1,5 @@
 import ./fixtures { at, court_in_the_road, court_with, lorries, scattered_court }
+import ./jam
 import ./walking { walk_toward }
 
 test "an open court takes no dates" {
@@ -73,4 +74,11 @@ test "that holds too if you start out holding up traffic" {
   }
 
   expect with_offers > 0
+}
+
+test "the slow search saves no date in a real jam" {
+  set_time_limit(120s)
+  for stage in jam.generate(3).start.stages {
+    expect fewest_dates_slowly(stage.court, stage.par) == stage.par
+  }
 }
