@@ -34,7 +34,7 @@ pub fn paragraph(text: Str) -> List<Text> {
 fn Reply.say(edit self, text: Str) { @lines.append(paragraph(text)) }
 
 pub fn Game.new(start: Journey, seed: Int, paint: Paint) -> Game {
-  proved require start.has_just_arrived()
+  proved require start.is_at_start()
 
   Game { history: History.new(start), paint, herald: Herald.new(seed) }
 }

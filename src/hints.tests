@@ -1,6 +1,7 @@
 import random
-import ./fixtures { at, short_journey }
+import ./fixtures { at, court_with, lorries, short_journey }
 import ./grid { Heading }
+import ./journey { Stage }
 
 test "a hint goes as far as the next offer" {
   expect advise(History.new(short_journey())) == Advice.play([:walk(at("a7")), :offer(0)])
@@ -11,6 +12,23 @@ test "after a wasted date, a hint says how far to go back" {
   moves: List<Move> = [:walk(at("a7")), :offer(0), :walk(at("b5")), :offer(0), :step(:north)]
   for move in moves { _ = history.make(move) }
   expect advise(history) == Advice.undo(2)
+}
+
+test "if the very first move spoiled the jam, a hint goes all the way back" {
+  court = court_with([lorries("c3", :south, 3)])
+  var history = History.new(Journey.new([Stage { court, par: 0 }]))
+  _ = history.make(:offer(0))
+  expect advise(history) == Advice.undo(1)
+  _ = history.make(:to_gate)
+  expect advise(history) == Advice.undo(2)
+}
+
+test "a hint goes back past a restart and a gate, to a date that was wasted in an earlier court" {
+  var history = History.new(short_journey())
+  moves: List<Move> = [:walk(at("a7")), :offer(0), :walk(at("b5")), :offer(0), :to_gate]
+  for move in moves { _ = history.make(move) }
+  history.restart()
+  expect advise(history) == Advice.undo(3)
 }
 
 test "hints lead to the pump from wherever random play has led" {
@@ -36,7 +54,13 @@ test "hints lead to the pump from wherever random play has led" {
 
       match advise(history) {
         :play(moves) => for move in moves { _ = history.make(move) }
-        :undo(count) => expect history.undo(count) and advise(history) is :play(_)
+        :undo(count) => {
+          if count > 1 {
+            expect history.undo(count - 1) and advise(history) == Advice.undo(1)
+          }
+
+          expect history.undo(1) and advise(history) is :play(_)
+        }
         :rest => break
       }
 

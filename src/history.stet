@@ -10,6 +10,7 @@ pub type History { pub readonly now: Journey, pub readonly past: List<Journey> =
   claim every j, later in @past {
     every i in 0..j { @past[i].stage <= later.stage }
   }
+  claim @after(0).is_at_start()
   // Each court was as it was built when you came into it.
   claim every moves in 0..=@past.size {
     if @is_arrival(moves) { @after(moves).has_just_arrived() }
@@ -24,7 +25,7 @@ spec fn History.is_arrival(self, moves: Int) -> Bool {
 }
 
 pub fn History.new(take start: Journey) -> History {
-  proved require start.has_just_arrived()
+  proved require start.is_at_start()
 
   History { now: start }
 }

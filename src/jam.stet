@@ -39,9 +39,25 @@ pub fn generate(seed: Int) -> Jam {
   Jam { start, solution }
 }
 
+spec fn as_move(leg: Leg) -> Move {
+  match leg {
+    :walk(tile) => :walk(tile)
+    :offer(camel) => :offer(camel)
+  }
+}
+
+// The last leg is a walk to the threshold, so `to_gate` takes its place.
+pub spec fn as_moves(legs: [Leg]) -> [Move] {
+  decreases legs.size
+  claim result.size == max(legs.size, 1) and result.last() == Move.to_gate
+  claim every i in 0..legs.size - 1 { result[i] == as_move(legs[i]) }
+
+  if legs.size <= 1 { [Move.to_gate] } else { [as_move(legs[0])] + as_moves(legs[1..]) }
+}
+
 // A plan's moves, which end by going to the gate.
 pub fn moves_for(plan: Plan) -> List<Move> {
-  claim if plan.legs.last() == Leg.walk(plan.end.walls.threshold()) {
+  claim if plan.legs.is_empty() or plan.legs.last() == Leg.walk(plan.end.walls.threshold()) {
     result == as_moves(plan.legs)
   }
 

@@ -47,6 +47,13 @@ pub spec fn Journey.exact_allowance(self) -> Int {
   @dates - @stages[@stage + 1..].sum(stage => stage.par) - 1
 }
 
+// Whether you could get through this court, and still pay for the later ones and for Her Majesty.
+pub spec fn Journey.can_be_won(self) -> Bool { can_cross(@court, @exact_allowance()) }
+
+pub spec fn Journey.is_at_start(self) -> Bool {
+  @stage == 0 and @has_just_arrived() and @exact_allowance() == @stages[0].par
+}
+
 pub spec fn Journey.has_just_arrived(self) -> Bool {
   @court == @stages[@stage].court and not @has_fuel
 }
@@ -55,7 +62,7 @@ pub fn Journey.new(take stages: List<Stage>) -> Journey {
   require stages.size > 0
   proved require every stage in stages { is_at_rest(stage.court) }
   claim result.dates == (old stages).sum(stage => stage.par) + 1 and not result.has_fuel
-  claim result.stages == stages and result.stage == 0 and result.has_just_arrived()
+  claim result.stages == stages and result.is_at_start()
 
   Journey {
     court: stages[0].court,
@@ -73,7 +80,11 @@ pub fn Journey.is_beside_majesty(self) -> Bool { @is_in_last_court() and @is_on_
 
 // What you can spend in this court, and still have enough for the later ones and for Her Majesty.
 // It's negative once you've spent too many.
-pub fn Journey.allowance(self) -> Int { @dates - @stages[@stage + 1..].sum(stage => stage.par) - 1 }
+pub fn Journey.allowance(self) -> Int {
+  claim result == @exact_allowance()
+
+  @dates - @stages[@stage + 1..].sum(stage => stage.par) - 1
+}
 
 // Whether this move, with just these lurches, is all that happened in the courts.
 pub spec fn is_true_account(before: Journey, move: Move, lurches: [Lurch], after: Journey) -> Bool {

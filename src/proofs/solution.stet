@@ -29,21 +29,6 @@ spec fn is_won_by(journey: Journey, moves: [Move]) -> Bool {
   wins(journey.court, journey.stages[journey.stage + 1..], journey.dates, moves)
 }
 
-spec fn as_move(leg: Leg) -> Move {
-  match leg {
-    :walk(tile) => :walk(tile)
-    :offer(camel) => :offer(camel)
-  }
-}
-
-spec fn as_moves(legs: [Leg]) -> [Move] {
-  decreases legs.size
-  claim result.size == max(legs.size, 1) and result.last() == Move.to_gate
-  claim every i in 0..legs.size - 1 { result[i] == as_move(legs[i]) }
-
-  if legs.size <= 1 { [Move.to_gate] } else { [as_move(legs[0])] + as_moves(legs[1..]) }
-}
-
 // As `wins`, for someone who has just gone to a gate.
 spec fn wins_from_gate(later: [Stage], dates: Int, moves: [Move]) -> Bool {
   next = later.first() else return dates == 1 and moves == [Move.offer_to_majesty]
