@@ -1,7 +1,7 @@
 // What it means for a court to be solvable, whatever the solver may think. Only claims use this.
 import ./court { Court, after_offer, after_step, can_offer, can_step, is_parked, you_on }
 import ./grid { Steps, Tile, distance }
-import ./ground { ground_of }
+import ./ground { empty_ground_joins, ground_of }
 
 pub spec fn can_cross_within(moves: Int, court: Court, dates: Int) -> Bool {
   decreases max(moves, 0)
@@ -110,4 +110,14 @@ proof fn cross_by_steps(steps: Int, court: Court, tile: Tile, dates: Int) {
     cross_by_step(you_on(court, via), tile, dates)
     cross_by_steps(steps - 1, court, via, dates)
   }
+}
+
+pub proof fn cross_empty_court(court: Court, dates: Int) {
+  require court.camels.is_empty(), court.queues.is_empty(), dates >= 0
+  claim can_cross(court, dates)
+
+  threshold = court.walls.threshold()
+  empty_ground_joins(ground_of(court), court.you, threshold)
+  cross_by_staying(you_on(court, threshold), dates)
+  cross_by_stroll(court, threshold, dates)
 }

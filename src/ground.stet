@@ -117,3 +117,23 @@ proof fn shared_within(ground: Ground, steps: Int, a: Tile, b: Tile, other: Tile
     if ground.joins(other, b) { way_goes_on(ground, other, b, via) }
   }
 }
+
+pub proof fn empty_ground_joins(ground: Ground, from: Tile, to: Tile) {
+  require ground.camels.is_empty(), ground.queues.is_empty()
+  require ground.walls.enclose(from), ground.walls.enclose(to)
+  decreases distance(from, to)
+  claim ground.joins(from, to)
+
+  if from == to {
+    any_way_joins(ground, 0, from, to)
+  } else {
+    via = if to.x != from.x {
+      Tile { ..to, x: to.x + (from.x - to.x).sign() }
+    } else {
+      Tile { ..to, y: to.y + (from.y - to.y).sign() }
+    }
+
+    empty_ground_joins(ground, from, via)
+    way_goes_on(ground, from, via, to)
+  }
+}

@@ -9,6 +9,7 @@ import ./solver { Plan, leads_out }
 pub type Advice = play(List<Move>) | undo(Int) | rest
 
 pub fn advise(history: History) -> Advice {
+  claim never panics
   claim (result is :rest) == history.now.has_fuel
 
   // You're only sent back if the jam can't be won from here, and then to where it can.

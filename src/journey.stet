@@ -31,6 +31,7 @@ pub type Journey {
   pub readonly has_fuel: Bool = false,
 }
   claim @stage < @stages.size
+  claim @stages.sum(stage => stage.par) < Int.max_value()
   // Between moves, all traffic is at rest.
   claim is_at_rest(@court) and every stage in @stages { is_at_rest(stage.court) }
   // However you play, you never have a date to spare, so the one that buys fuel is your last.

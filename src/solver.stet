@@ -54,9 +54,10 @@ type Search { nodes: List<Node>, seen: Set<List<Int>> = Set() }
 // Returns none if it can't be done with `max_dates`. The search is breadth-first by dates.
 pub fn solve(start: Court, max_dates: Int) -> Plan? {
   proved require is_at_rest(start)
+  claim never panics
   claim if result is some(plan) { 0 <= plan.dates <= max_dates }
   claim if result is some(plan) {
-    leads_out(start, plan.legs, plan.dates) and plan.end.walls == start.walls
+    leads_out(start, plan.legs, plan.dates) and traffic_only_advanced(start, plan.end)
   }
 
   // It finds a way whenever there is one, and no way takes fewer dates.
