@@ -111,8 +111,6 @@ fn shortfall(court: Court, plan: Plan, brief: Brief) -> Int {
   proved require brief.is_sensible()
   claim never panics
 
-  prove every queue in court.queues { 1 <= queue.length <= max_side }
-  prove court.queues.sum(queue => queue.length) <= max_side * court.queues.size
   traffic = court.queues.sum(queue => queue.length)
   camels_tempted = Set.of(plan.legs.filter(leg => leg is :offer(_))).size
   var tiles_rolled = 0

@@ -43,7 +43,6 @@ proof fn chronicles_join(a: Court, first: [Lurch], b: Court, second: [Lurch], c:
 
   if second.last() is some(last) {
     rest = second[..second.size - 1]
-    prove (first + second)[..first.size + rest.size] == first + rest
     prove every between: Court {
       if is_chronicle(b, rest, between) and is_true_lurch(between, last, c) {
         is_chronicle(a, first + second, c)
@@ -100,12 +99,6 @@ pub spec fn is_walk(before: Court, lurches: [Lurch], after: Court) -> Bool {
   any steps: Steps {
     steps.count >= 0 and is_walk_of(steps.count, before, lurches, after)
   }
-}
-
-pub proof fn walk_begins(court: Court) {
-  claim is_walk(court, [], court)
-
-  prove is_walk_of(Steps { count: 0 }.count, court, [], court)
 }
 
 pub proof fn walk_goes_on(a: Court, first: [Lurch], b: Court, second: [Lurch], c: Court) {

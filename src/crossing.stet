@@ -35,14 +35,10 @@ pub spec fn is_par(court: Court, par: Int) -> Bool {
 proof fn any_play_crosses(moves: Int, court: Court, dates: Int) {
   require can_cross_within(moves, court, dates)
   claim can_cross(court, dates)
-
-  prove can_cross_within(Steps { count: moves }.count, court, dates)
 }
 
 pub proof fn cross_by_staying(court: Court, dates: Int) {
-  claim if court.you == court.walls.threshold() and dates >= 0 { can_cross(court, dates) } by {
-    any_play_crosses(0, court, dates)
-  }
+  claim if court.you == court.walls.threshold() and dates >= 0 { can_cross(court, dates) }
 }
 
 pub proof fn cross_by_step(court: Court, tile: Tile, dates: Int) {
@@ -118,6 +114,5 @@ pub proof fn cross_empty_court(court: Court, dates: Int) {
 
   threshold = court.walls.threshold()
   empty_ground_joins(ground_of(court), court.you, threshold)
-  cross_by_staying(you_on(court, threshold), dates)
   cross_by_stroll(court, threshold, dates)
 }

@@ -119,11 +119,7 @@ fn Game.make(edit self, move: Move, edit reply: Reply) -> Bool {
     }
   }
 
-  for index, lurch in lurches {
-    invariant Herald.proclaim.calls.size == index
-
-    reply.say(@herald.proclaim(before, lurch, index == 0))
-  }
+  for index, lurch in lurches { reply.say(@herald.proclaim(before, lurch, index == 0)) }
 
   reply.dust.append(lurches)
 

@@ -70,8 +70,6 @@ pub proof fn spare_steps(ground: Ground, steps: Int, more: Int, from: Tile, to: 
 pub proof fn any_way_joins(ground: Ground, steps: Int, from: Tile, to: Tile) {
   require ground.joins_within(steps, from, to)
   claim ground.joins(from, to)
-
-  prove ground.joins_within(Steps { count: steps }.count, from, to)
 }
 
 pub proof fn way_goes_on(ground: Ground, from: Tile, via: Tile, to: Tile) {
@@ -91,14 +89,12 @@ pub proof fn ways_are_shared(ground: Ground, a: Tile, b: Tile, other: Tile) {
   claim ground.joins(b, a)
   claim ground.joins(other, a) == ground.joins(other, b)
 
-  any_way_joins(ground, 0, b, b)
   prove every steps: Steps {
     if ground.joins_within(steps.count, a, b) {
       ground.joins(b, a) and ground.joins(other, a) == ground.joins(other, b)
     }
   } by {
     shared_within(ground, steps.count, a, b, other)
-    shared_within(ground, steps.count, a, b, b)
   }
 }
 
@@ -114,7 +110,6 @@ proof fn shared_within(ground: Ground, steps: Int, a: Tile, b: Tile, other: Tile
   } by {
     shared_within(ground, steps - 1, a, via, other)
     if ground.joins(other, via) { way_goes_on(ground, other, via, b) }
-    if ground.joins(other, b) { way_goes_on(ground, other, b, via) }
   }
 }
 
@@ -124,9 +119,7 @@ pub proof fn empty_ground_joins(ground: Ground, from: Tile, to: Tile) {
   decreases distance(from, to)
   claim ground.joins(from, to)
 
-  if from == to {
-    any_way_joins(ground, 0, from, to)
-  } else {
+  if from != to {
     via = if to.x != from.x {
       Tile { ..to, x: to.x + (from.x - to.x).sign() }
     } else {

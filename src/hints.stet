@@ -1,5 +1,4 @@
 // Works out what a player who is stuck should do next.
-import ./crossing { cross_by_staying }
 import ./history { History }
 import ./jam
 import ./journey { Journey, Move }
@@ -52,7 +51,6 @@ fn next_moves(journey: Journey) -> List<Move>? {
   claim (result is not none) == journey.can_be_won()
   claim if result is some(moves) { is_sound(journey, moves) }
 
-  proof cross_by_staying(journey.court, journey.exact_allowance())
   if journey.allowance() < 0 { return none }
   if journey.is_beside_majesty() { return [:offer_to_majesty] }
 

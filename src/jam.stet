@@ -32,9 +32,7 @@ pub fn generate(seed: Int) -> Jam {
   start = Journey.new(drafts.map(draft => Stage { court: draft.court, par: draft.plan.dates }))
   solution = drafts.flat_map(draft => moves_for(draft.plan)) + [Move.offer_to_majesty]
 
-  prove every draft in drafts { draft.court.you != draft.court.walls.threshold() }
   prove every draft in drafts { moves_for(draft.plan) == as_moves(draft.plan.legs) }
-  prove solution == all_moves(drafts)
   proof plans_win(drafts, start.stages)
   Jam { start, solution }
 }

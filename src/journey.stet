@@ -3,7 +3,7 @@ import ./court {
   Court, Lurch, Obstacle, after_offer, after_step, can_offer, is_at_rest, is_offer, is_step,
   is_walk, spares_camels, traffic_only_advanced,
 }
-import ./crossing { can_cross, can_walk, cross_by_offer, cross_by_staying, cross_by_step, is_par }
+import ./crossing { can_cross, can_walk, cross_by_offer, cross_by_step, is_par }
 import ./grid { Heading, Tile, distance }
 import ./walking { Reach, walk_toward }
 
@@ -219,7 +219,6 @@ fn Journey.enter_next_court(edit self) {
   require not @is_in_last_court()
   proved require @is_on_threshold()
 
-  proof cross_by_staying(@court, @exact_allowance() - 1)
   @stage += 1
   @court = @stages[@stage].court
 }
@@ -235,7 +234,6 @@ fn Journey.offer(edit self, camel: Int) -> List<Lurch> {
 fn Journey.offer_to_majesty(edit self) -> List<Lurch> {
   if not @is_beside_majesty() { fail Refusal.far_from_majesty }
   if @dates == 0 { fail Refusal.no_dates }
-  proof cross_by_staying(@court, @exact_allowance() - 1)
   @dates -= 1
   @has_fuel = true
   []

@@ -9,7 +9,7 @@ import ./crossing {
   can_cross, can_cross_within, can_stroll, can_walk, cross_by_offer, cross_by_staying,
   cross_by_step, cross_by_stroll, is_par,
 }
-import ./grid { Heading, Steps, Tile, distance }
+import ./grid { Heading, Steps, Tile }
 import ./ground { any_way_joins, ground_of, way_goes_on, ways_are_shared }
 import ./walking { Reach }
 
@@ -70,7 +70,6 @@ pub fn solve(start: Court, max_dates: Int) -> Plan? {
   var search = Search { nodes: [Node { court: start, parent: none, camel: none, dates: 0 }] }
   var waiting: List<Int> = [0]
   for dates in 0..=max_dates {
-    invariant search.nodes.size > 0 and search.nodes[0].court == start
     invariant all_cost(search.nodes, waiting, dates)
     invariant others_are_done(search.nodes, waiting, [], max_dates)
     invariant search.seen_are_done(start, dates, max_dates)
@@ -197,7 +196,6 @@ fn Search.add_steps(edit self, court: Court, parent: Int, edit waiting: List<Int
 
   dates = @nodes[parent].dates
   for tried, heading in Heading.all {
-    invariant has_grown(old self, old waiting, self, waiting, dates)
     invariant every i in 0..tried {
       spec tile = court.you.toward(Heading.all[i])
       if can_step(court, tile) { is_found(@nodes, after_step(court, tile), dates) }
@@ -267,9 +265,7 @@ fn Search.legs_to(self, index: Int) -> List<Leg> {
   var legs = List<Leg>(), node = index
   end = @nodes[index].court
   if end.you != end.walls.threshold() { legs.push(:walk(end.walls.threshold())) }
-  proof last_leg(end, legs.reversed())
   while @nodes[node].parent is some(parent) {
-    invariant 0 <= node < @nodes.size
     invariant leads_out(
       @nodes[node].court,
       legs.reversed(),
@@ -280,7 +276,6 @@ fn Search.legs_to(self, index: Int) -> List<Leg> {
     you = @nodes[node].court.you
     if @nodes[node].camel is some(camel) { legs.push(:offer(camel)) }
     if you != @nodes[parent].court.you { legs.push(:walk(you)) }
-    prove legs.reversed() == legs_between(@nodes[parent], @nodes[node]) + later
     proof plan_from_parent(@nodes[parent], @nodes[node], later, @nodes[index].dates)
     node = parent
   }

@@ -3,7 +3,7 @@ part proofs/ways
 
 import ./court {
   Court, Lurch, after_step, can_step, is_at_rest, is_under, is_walk, max_side, slack, spares_camels,
-  traffic_only_advanced, walk_begins, walk_goes_on, you_on,
+  traffic_only_advanced, walk_goes_on, you_on,
 }
 import ./crossing { can_cross, can_stroll, cross_by_step }
 import ./grid { Heading, Steps, Tile, distance }
@@ -228,10 +228,9 @@ pub fn walk_toward(edit court: Court, target: Tile) -> List<Lurch> {
   }
 
   var lurches = List<Lurch>()
-  proof walk_begins(court)
-  proof any_way_joins(ground_of(court), 0, court.you, court.you)
   proof if can_step(court, target) { way_goes_on(ground_of(court), court.you, court.you, target) }
   while first_step(court, target) is some(heading) {
+    // The lurches so far are those of the steps so far.
     invariant is_walk(old court, lurches, court)
     invariant if can_step(old court, target) {
       court == old court or (court.you == target and court == after_step(old court, target))
@@ -241,10 +240,7 @@ pub fn walk_toward(edit court: Court, target: Tile) -> List<Lurch> {
       ground_of(court) == ground_of(old court) and can_stroll(court, target)
     }
 
-    invariant every dates: Int {
-      if can_cross(court, dates) { can_cross(old court, dates) }
-    }
-
+    // Each step either lets some traffic roll, or brings you nearer.
     decreases (slack(court), ground_of(court).steps_between(target, court.you, max_weight))
 
     spec before = court
@@ -257,7 +253,6 @@ pub fn walk_toward(edit court: Court, target: Tile) -> List<Lurch> {
     }
 
     proof if can_stroll(before, target) { stroll_goes_on(before, court.you, target) }
-    prove slack(court) < slack(before) or ground_of(court) == ground_of(before)
     lurches.append(rolled)
   }
 

@@ -14,9 +14,6 @@ proof fn likeness_is_shared(a: Court, b: Court, other: Court) {
   if a != b {
     land = ground_of(a)
     ways_are_shared(land, a.you, b.you, other.you)
-    if land.joins(a.you, other.you) { ways_are_shared(land, a.you, other.you, b.you) }
-    if land.joins(b.you, other.you) { ways_are_shared(land, b.you, other.you, a.you) }
-    prove is_parked(b)
   }
 }
 
@@ -51,21 +48,6 @@ proof fn four_sides_are_all(nodes: [Node], court: Court, camel: Int, dates: Int)
   }
 
   claim offers_are_found(nodes, court, camel, dates)
-
-  seat = court.camels[camel]
-  prove every heading: Heading {
-    offer_is_found(nodes, court, camel, seat.toward(heading), dates)
-  } by {
-    prove Heading.all[Int(heading)] == heading
-  }
-
-  prove every landing: Tile {
-    distance(seat, landing) != 1
-      or landing == seat.toward(:north)
-      or landing == seat.toward(:east)
-      or landing == seat.toward(:south)
-      or landing == seat.toward(:west)
-  }
 }
 
 // Whether there's nothing more to try, if you come to this court having spent `dates`.
@@ -105,9 +87,6 @@ proof fn done_alike(nodes: [Node], a: Court, b: Court, dates: Int, max_dates: In
   prove every other: Court { is_alike(a, other) == is_alike(b, other) } by {
     likeness_is_shared(a, b, other)
   }
-
-  unfold is_done(nodes, a, dates, max_dates)
-  unfold is_done(nodes, b, dates, max_dates)
 }
 
 // Steps only need nodes of their own while you're holding up traffic.
@@ -151,24 +130,10 @@ spec fn is_fingerprint(numbers: [Int], court: Court, you: Tile) -> Bool {
     and numbers[numbers.size - 1] == tile_number(court.walls, you)
 }
 
-proof fn numbers_differ(walls: Walls, a: Tile, b: Tile) {
-  require walls.enclose(a), walls.enclose(b), tile_number(walls, a) == tile_number(walls, b)
-  claim a == b
-}
-
 proof fn fingerprints_differ(start: Court, numbers: [Int], a: Court, b: Court) {
   require is_variation(start, a), is_fingerprint(numbers, a, a.you)
   require is_variation(start, b), is_fingerprint(numbers, b, b.you)
   claim a == b
-
-  numbers_differ(start.walls, a.you, b.you)
-  prove every i in 0..a.camels.size { a.camels[i] == b.camels[i] } by {
-    numbers_differ(start.walls, a.camels[i], b.camels[i])
-  }
-
-  prove every i in 0..a.queues.size { a.queues[i] == b.queues[i] } by {
-    numbers_differ(start.walls, a.queues[i].head, b.queues[i].head)
-  }
 }
 
 spec fn stands_for(numbers: [Int], start: Court, court: Court) -> Bool {
@@ -249,8 +214,6 @@ proof fn no_play_crosses(
   }
 
   unfold is_done(nodes, court, spent, max_dates)
-  prove is_alike(court, court)
-  prove court.you != court.walls.threshold()
   if moves <= 0 { return }
   prove every tile: Tile {
     if can_step(court, tile) {

@@ -52,20 +52,6 @@ spec fn is_way_out(court: Court) -> Bool {
   court.you == court.walls.threshold() or can_stroll(court, court.walls.threshold())
 }
 
-proof fn last_leg(end: Court, legs: [Leg]) {
-  spec threshold = end.walls.threshold()
-
-  require is_way_out(end),
-    if end.you == threshold { legs.is_empty() } else { legs == [Leg.walk(threshold)] }
-
-  claim leads_out(end, legs, 0)
-
-  if end.you != threshold {
-    prove after_step(end, threshold) == you_on(end, threshold)
-    prove leads_out(you_on(end, threshold), legs[1..], 0)
-  }
-}
-
 spec fn legs_between(parent: Node, node: Node) -> [Leg] {
   walk: [Leg] = if node.court.you == parent.court.you { [] } else { [:walk(node.court.you)] }
   if node.camel is some(camel) { walk + [Leg.offer(camel)] } else { walk }

@@ -42,7 +42,6 @@ proof fn plan_wins(court: Court, legs: [Leg], par: Int, later: [Stage], kept: In
   claim wins(court, later, par + kept, as_moves(legs) + rest)
 
   moves = as_moves(legs) + rest
-  prove moves[1..] == if legs.size == 1 { rest } else { as_moves(legs[1..]) + rest }
   if legs[0] is :walk(tile) and legs.size > 1 {
     plan_wins(after_step(court, tile), legs[1..], par, later, kept, rest)
   }

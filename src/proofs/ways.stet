@@ -23,13 +23,7 @@ proof fn more_tiles_weigh_more(fewer: Tiles, more: Tiles) {
     prove every x in 0..max_side { ((fewer.rows[y] >> x) & 1) <= ((more.rows[y] >> x) & 1) } by {
       prove if fewer.has(Tile { x, y }) { more.has(Tile { x, y }) }
     }
-
-    more_bits_weigh_more(fewer.rows[y], more.rows[y])
   }
-}
-
-proof fn more_bits_weigh_more(fewer: u16, more: u16) {
-  claim if (every x in 0..16 { ((fewer >> x) & 1) <= ((more >> x) & 1) }) { fewer <= more } by bits
 }
 
 spec fn is_all_within(tiles: Tiles, land: Ground, steps: Int, from: Tile) -> Bool {
@@ -55,9 +49,6 @@ proof fn one_step_farther(
   claim near.weight() < wider.weight()
 
   prove near.has(from)
-  prove every tile: Tile {
-    if near.has(tile) { wider.has(tile) }
-  }
 
   prove every tile: Tile {
     if near.has(tile) { land.joins_within(steps + 1, from, tile) }
@@ -101,5 +92,4 @@ proof fn stroll_goes_on(court: Court, next: Tile, target: Tile) {
   ways_are_shared(land, court.you, target, next)
   way_goes_on(land, target, court.you, next)
   ways_are_shared(land, target, next, next)
-  prove after_step(court, next) == you_on(court, next)
 }
