@@ -129,6 +129,8 @@ fn shortfall(court: Court, plan: Plan, brief: Brief) -> Int {
 
 // Finds a camel that's halting another's queue, and without which there'd be no way out.
 fn find_prop(end: Court) -> Int? {
+  claim never panics
+
   for number, queue in end.queues {
     camel = end.camels.find(queue.ahead()) else continue
     if camel != number and not Reach.of(end.without_camel(camel)).has(end.walls.threshold()) {

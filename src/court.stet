@@ -11,7 +11,11 @@ pub data Queue { vehicle: Vehicle, head: Tile, heading: Heading, length: Int } w
 pub fn Queue.tail(self) -> Tile { @head.toward(@heading, 1 - @length) }
 
 // The tile that the queue would roll onto next.
-pub fn Queue.ahead(self) -> Tile { @head.toward(@heading) }
+pub fn Queue.ahead(self) -> Tile {
+  claim distance(@head, result) == 1 and has_only_advanced(self, Queue { ..self, head: result })
+
+  @head.toward(@heading)
+}
 
 pub fn Queue.tiles(self) -> List<Tile> {
   List.filled_by(@length, back => @head.toward(@heading, -back))
@@ -351,6 +355,9 @@ pub fn Court.with_you_at(self, tile: Tile) -> Court {
 
 // What would become of the court if this camel weren't there to hold up any traffic.
 pub fn Court.without_camel(self, camel: Int) -> Court {
+  proved require 0 <= camel < @camels.size
+  claim never panics
+
   var court = copy self
   _ = court.camels.remove(camel)
   _ = court.settle()

@@ -31,7 +31,11 @@ pub fn paragraph(text: Str) -> List<Text> {
   lines + wrapping.at_spaces(text, page_width, words => F64(unicode.display_width(words)))
 }
 
-fn Reply.say(edit self, text: Str) { @lines.append(paragraph(text)) }
+fn Reply.say(edit self, text: Str) {
+  claim @lines == old @lines + paragraph(text)
+
+  @lines.append(paragraph(text))
+}
 
 pub fn Game.new(start: Journey, seed: Int, paint: Paint) -> Game {
   proved require start.is_at_start()

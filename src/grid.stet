@@ -6,6 +6,8 @@ pub data Tile { x: Int, y: Int }
 
 // The tile that's `steps` away along a heading, or against it if `steps` is negative.
 pub fn Tile.toward(self, heading: Heading, steps: Int = 1) -> Tile {
+  claim distance(self, result) == steps.abs() and (result.x == @x or result.y == @y)
+
   match heading {
     :north => Tile { x: @x, y: @y - steps }
     :east => Tile { x: @x + steps, y: @y }
@@ -39,6 +41,9 @@ pub fn Tile.from_name(name: Str) -> Tile? {
   row = try name.bytes[1..].parse_digits(10)
   Tile { x: Int(letter) - Int('a'), y: (try Int.of(row)) - 1 }
 }
+
+expect Heading.all.map(heading => Tile { x: 2, y: 3 }.toward(heading).name())
+  == ["c3", "d4", "c5", "b4"]
 
 expect Tile.from_name("c4") == Tile { x: 2, y: 3 } and Tile { x: 2, y: 3 }.name() == "c4"
 expect Tile.from_name(each("", "c", "4", "c-4", "c4x", "é4", "c99999999999999999999")) is none

@@ -1,6 +1,6 @@
 // Proclaims each lurch like the fall of an empire.
 import random { Rng }
-import ./court { Lurch, Vehicle }
+import ./court { Lurch, Obstacle, Vehicle }
 import ./journey { Journey }
 import ./titles
 

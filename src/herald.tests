@@ -1,7 +1,7 @@
 import ./fixtures { at, court_with, lorries }
 import ./journey { Stage }
 
-fn Herald.try_out(edit self, tiles: Int, stopped_by: court.Obstacle) -> Text {
+fn Herald.try_out(edit self, tiles: Int, stopped_by: Obstacle) -> Text {
   court = court_with([lorries("c3", :south, 3), lorries("d7", :west, 2)])
   lurch = Lurch { queue: 0, from: at("c3"), tiles, stopped_by }
   @proclaim(Journey.new([Stage { court, par: 0 }]), lurch, true)

@@ -1,7 +1,7 @@
 // The way from the first court to the pump, and what each move costs.
 import ./court {
-  Court, Lurch, Obstacle, after_offer, after_step, can_offer, is_at_rest, is_offer, is_step,
-  is_walk, spares_camels, traffic_only_advanced,
+  Court, Lurch, Obstacle, after_offer, after_step, can_offer, can_step, is_at_rest, is_offer,
+  is_step, is_walk, spares_camels, traffic_only_advanced,
 }
 import ./crossing { can_cross, can_walk, cross_by_offer, cross_by_step, is_par }
 import ./grid { Heading, Tile, distance }
@@ -150,9 +150,16 @@ pub fn Journey.make(edit self, move: Move) -> List<Lurch> {
 
   claim if succeeds { is_true_account(old self, move, result, self) }
 
-  // A move that the rules allow is never refused.
+  // Nothing refuses a step onto a vacant tile, a walk that no traffic could cut off, or an offer to
+  // a camel in reach.
   spec before = old @court
   spec threshold = before.walls.threshold()
+  claim if not old @has_fuel
+      and move is :step(heading)
+      and can_step(before, before.you.toward(heading)) {
+    succeeds and @court == after_step(before, before.you.toward(heading))
+  }
+
   claim if not old @has_fuel and move is :walk(tile) and can_walk(before, tile) {
     succeeds and @court == after_step(before, tile)
   }

@@ -119,6 +119,7 @@ fn Search.visit(
   proved require all_cost(@nodes, waiting, node.dates)
     and all_cost(@nodes, after_an_offer, node.dates + 1)
   proved require others_are_done(@nodes, waiting + [index], after_an_offer, max_dates)
+  claim never panics
   claim (old @nodes).is_prefix_of(@nodes)
   claim all_cost(@nodes, waiting, node.dates) and all_cost(@nodes, after_an_offer, node.dates + 1)
   claim if result { is_way_out(node.court) }
@@ -162,6 +163,8 @@ fn Search.visit(
 
 // Tells apart the courts of one search, in which only camels, queues' heads and you can move.
 fn fingerprint(court: Court, you: Tile) -> List<Int> {
+  proved require court.walls.enclose(you)
+  claim never panics
   claim is_fingerprint(result, court, you)
 
   width = court.walls.width
@@ -211,6 +214,8 @@ fn Search.add_offers(edit self, court: Court, parent: Int, reach: Reach, edit wa
   proved require is_unfinished(@nodes, parent, court)
   proved require every tile: Tile { reach.has(tile) == ground_of(court).joins(court.you, tile) }
   proved require not can_stroll(court, court.walls.threshold())
+  proved require @nodes[parent].dates < Int.max_value()
+  claim never panics
   claim has_grown(old self, old waiting, self, waiting, (old @nodes)[parent].dates + 1)
   claim every camel in 0..court.camels.size {
     offers_are_found(@nodes, court, camel, (old @nodes)[parent].dates + 1)
@@ -229,6 +234,7 @@ fn Search.add_offers(edit self, court: Court, parent: Int, reach: Reach, edit wa
         offer_is_found(@nodes, court, camel, seat.toward(Heading.all[i]), dates)
       }
 
+      prove court.walls.enclose(seat)
       stand = seat.toward(heading, 2)
       spec landing = seat.toward(heading)
       prove every other: Court {
@@ -246,7 +252,7 @@ fn Search.add_offers(edit self, court: Court, parent: Int, reach: Reach, edit wa
       if not reach.has(stand) or not reach.has(seat.toward(heading)) { continue }
       if is_holding and stand != court.you { continue }
       var next = court.with_you_at(stand)
-      prove next == you_on(court, stand)
+      prove next == you_on(court, stand) and can_offer(next, camel, landing)
       _ = next.tempt(camel) catch _ { panic("the camel has room to step") }
       prove next.camels[camel] == landing
       @add(Node { court: next, parent, camel, dates }, edit waiting)

@@ -101,6 +101,7 @@ fn Tiles.spread(self, open: Tiles) -> Tiles {
 
 // Everywhere that you could walk if the traffic stayed as it is.
 pub type Reach { tiles: Tiles }
+  claim any tile: Tile { @tiles.has(tile) }
 
 pub fn Reach.of(court: Court) -> Reach {
   claim every tile: Tile { result.has(tile) == ground_of(court).joins(court.you, tile) }
@@ -156,6 +157,7 @@ pub fn Reach.has(self, tile: Tile) -> Bool { @tiles.has(tile) }
 // The first of its tiles in reading order, which is the same wherever in it you stand.
 pub fn Reach.corner(self) -> Tile {
   claim @has(result)
+  claim never panics
 
   y = @tiles.rows.find_where(row => row != 0) else panic("you stand somewhere")
   Tile { x: @tiles.rows[y].trailing_zeros(), y }
