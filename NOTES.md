@@ -9,14 +9,18 @@
   and one more, so the date that she gets is always the last.
 
 ## Rules that must always hold
-1. Every jam can be solved, with exactly one date left for Her Majesty.
-2. Nobody is run over: vehicles stop short of a camel, of me, of each other and of the wall.
+1. Every jam can be solved, with exactly one date left for Her Majesty. No play leaves more.
+2. Nobody is run over: vehicles stop short of a camel, of me, of each other and of the wall, and
+   never jump over any of them.
 3. A queue rolls whole, only forward, and until something stops it.
-4. An offer costs one date and brings that camel one step toward me. Walking is free, and a move
-   that's refused changes nothing.
-5. Any move can be taken back, and everything is then just as it was.
+4. An offer costs one date and brings that camel one step toward me, and no camel moves otherwise.
+   Walking is free, and a move that's refused changes nothing.
+5. Any move can be taken back, and everything is then just as it was. A restart leaves the court and
+   my pocket as I found them.
 6. The same seed always gives the same jam.
 7. I only get fuel by giving Her Majesty a date, at the pump.
+8. Each roll is proclaimed, once and in order, with its queue, how far it went and what stopped it.
+9. Until I have fuel, a hint always has a way on, or a way back to where the jam can be won.
 
 ## Other rules
 - The tempted camel's own queue rolls first. Any others that are free then roll one at a time, each

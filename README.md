@@ -39,23 +39,34 @@ One line can hold several commands.
 
 ## What's proved, and what isn't
 
-Proved, of the game's state:
-- No vehicle ever shares a tile with a camel, with you or with another vehicle, or leaves the court.
-- In a court, a step or an offer moves queues only forward and whole, and leaves each with something
-  right in front of it.
+Proved of every move, whether it's a step, a walk, `gate` or an offer:
+- No vehicle shares a tile with a camel, with you or with another vehicle, passes over any of them, or
+  leaves the court.
+- Queues move only forward and whole, and each ends up with something right in front of it. After a
+  step or an offer, they roll in the order that NOTES.md gives.
 - A camel can be tempted exactly when you're two tiles away in a line, with a free tile between. It
-  then takes one step toward you, and no other camel moves.
+  then takes one step toward you. No camel moves otherwise.
 - An offer costs one date, other moves cost none, and a refused move changes nothing.
-- Any move can be taken back, which leaves the courts and your pocket just as they were.
 - You get fuel exactly when you offer Her Majesty a date from beside her, in the last court.
+- The move comes to an end, and doesn't panic.
+- It can be taken back, which leaves the courts and your pocket just as they were. `restart` leaves
+  them as they were when you came into this court, and can be taken back too.
+- The herald is told of every roll, once and in order, with the right queue, distance and obstacle.
+  Each proclamation has a phrase for all three, and is added to the reply. The words of those phrases,
+  and wrapping and printing the reply, are only tested.
 
-Checked each time that a jam is built: it can be solved with exactly one date left for her. The game
-plays its own solution before it shows you the map, and would stop with an error if that failed.
+Proved of every jam that's built:
+- It can be solved, and however you play, the date that buys fuel is your last.
+- The solver finds a way through a court whenever there's one within its limit, and no way takes
+  fewer dates.
+- A hint sends you back exactly when your dates can no longer pay for this court, the later ones and
+  Her Majesty, and then to a point where they can. Otherwise, until you have fuel, it begins a way
+  that you can afford.
+- Building a court, solving it and working out a hint never panic.
 
 Only tested:
-- That this check passes, that a seed repeats its jam, that the courts take 3, 4 and 5 dates at the
-  fewest, and that the builder works in a camel that halts another's traffic. slow/many_seeds.sh wins
-  300 jams.
-- That no vehicle passes through anything on its way, and the order in which queues roll.
-- Finding a way on foot, the solver (against a slow search), hints, restarting, reading commands, the
-  map and all of the wording.
+- That those three searches finish, and soon, and that putting the three courts together doesn't panic.
+- That a seed repeats its jam, that the courts take 3, 4 and 5 dates, and that the builder works in a
+  camel that halts another's traffic. slow/many_seeds.sh wins 300 jams.
+- That a hint sends you back no farther than it must, and that one hint after another leads to the pump.
+- Reading commands, the map and all of the wording.
