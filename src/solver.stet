@@ -149,7 +149,6 @@ fn Search.visit(
   proof {
     prove every each in stepped { @nodes.has(each) }
     becomes_done(@nodes, index, court, dates, max_dates)
-    done_alike(@nodes, court, typical, dates, max_dates)
     all_stay_done(old @nodes, @nodes, dates, dates, max_dates)
     prove every other: Court {
       if stands_for(numbers, start, other) { other == typical }

@@ -7,9 +7,7 @@ import ./court {
 }
 import ./crossing { can_cross, can_stroll, cross_by_step }
 import ./grid { Heading, Steps, Tile, distance }
-import ./ground {
-  Ground, any_way_joins, ground_of, spare_steps, steps_are_fewest, way_goes_on, ways_are_shared,
-}
+import ./ground { Ground, ground_of, spare_steps, steps_are_fewest, way_goes_on, ways_are_shared }
 
 // A set of tiles, with a number for each row and a bit for each column.
 type Tiles { rows: [u16; max_side] = [0; max_side] }
@@ -51,6 +49,7 @@ fn open_tiles(court: Court) -> Tiles {
   for done, queue in court.queues {
     spec so_far = Ground { ..ground_of(court), queues: court.queues[..done] }
 
+    // Flipping a tile always closes it, since nothing overlaps.
     invariant every tile: Tile { open.has(tile) == so_far.is_open(tile) }
 
     for back in 0..queue.length {
@@ -115,8 +114,8 @@ pub fn Reach.of(court: Court) -> Reach {
   spec land = ground_of(court)
   open = open_tiles(court)
   var tiles = only(court.you)
-  proof any_way_joins(land, 0, court.you, court.you)
   loop {
+    // The set has your tile, and only tiles that you could walk to.
     invariant tiles.has(court.you)
     invariant every tile: Tile {
       if tiles.has(tile) { land.joins(court.you, tile) }
@@ -183,6 +182,7 @@ fn first_step(court: Court, target: Tile) -> Heading? {
   spec var steps = 0
   proof ways_are_shared(land, court.you, target, target)
   loop {
+    // `near` is all that lies within `steps` of the target, and you are farther off than that.
     invariant is_all_within(near, land, steps, target) and not near.has(court.you)
     invariant 0 <= steps <= near.weight()
     invariant if can_step(court, target) { near == only(target) }

@@ -73,11 +73,6 @@ proof fn stays_done(
 ) {
   require nodes.is_prefix_of(more), dates <= later
   claim if is_done(nodes, court, dates, max_dates) { is_done(more, court, later, max_dates) }
-
-  prove every node in nodes { more.has(node) }
-
-  unfold is_done(nodes, court, dates, max_dates)
-  unfold is_done(more, court, later, max_dates)
 }
 
 proof fn done_alike(nodes: [Node], a: Court, b: Court, dates: Int, max_dates: Int) {
