@@ -65,6 +65,18 @@ test "traffic that you free on your way out is proclaimed too" {
   expect reply.contains("Court 2 of 2")
 }
 
+test "neither the gate nor Her Majesty is taken for a wall" {
+  stage = Stage { court: court_with([lorries("d4", :east, 3)]), par: 1 }
+  var game = Game.new(Journey.new([stage, stage]), 1, :plain)
+  (line, words) = each(
+    ("e2 offer", "and is turned back at the gate"),
+    ("h4", "That's the gate."),
+    ("gate e2 offer", "and dips its lamps before Her Majesty"),
+    ("gate h4", "Her Majesty blocks the pump."),
+  )
+  expect game.hear(line).contains(words)
+}
+
 test "each roll gets one proclamation, in order, with its queue, its distance and its obstacle" {
   var endings_heard = [0; 5], chains = 0
   for seed in 0..2000 {
