@@ -3,8 +3,10 @@ part of court
 
 // Whether that's what is on the tile.
 spec fn is_at(court: Court, obstacle: Obstacle, tile: Tile) -> Bool {
+  gate = Tile { x: court.walls.width, y: court.walls.gate_row }
   match obstacle {
-    :wall => not court.walls.enclose(tile)
+    :wall => not court.walls.enclose(tile) and tile != gate
+    :gate => tile == gate
     :you => tile == court.you
     :camel(camel) => court.camels.get(camel) == tile
     :queue(queue) => 0 <= queue < court.queues.size and is_under(tile, court.queues[queue])

@@ -90,7 +90,8 @@ spec fn is_enclosed(walls: Walls, q: Queue) -> Bool {
 // The tile just inside the gate.
 pub fn Walls.threshold(self) -> Tile { Tile { x: @width - 1, y: @gate_row } }
 
-pub type Obstacle = wall | you | camel(Int) | queue(Int)
+// No traffic passes a gate. In the last court, that's where Her Majesty reclines.
+pub type Obstacle = wall | gate | you | camel(Int) | queue(Int)
 
 // One queue's roll. Its head was at `from`.
 pub data Lurch { queue: Int, from: Tile, tiles: Int, stopped_by: Obstacle }

@@ -100,7 +100,8 @@ test "no vehicle drives through anything on its way" (seed: Int, acts: List<Act>
       stop = body[0].toward(heading)
       expect taken.has(stop) or not court.walls.enclose(stop)
       expect match lurch.stopped_by {
-        :wall => not court.walls.enclose(stop)
+        :wall => not court.walls.enclose(stop) and stop != court.walls.threshold().toward(:east)
+        :gate => stop == court.walls.threshold().toward(:east)
         :you => stop == court.you
         :camel(camel) => stop == court.camels[camel]
         :queue(queue) => bodies[queue].has(stop)

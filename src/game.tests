@@ -78,7 +78,7 @@ test "neither the gate nor Her Majesty is taken for a wall" {
 }
 
 test "each roll gets one proclamation, in order, with its queue, its distance and its obstacle" {
-  var endings_heard = [0; 5], chains = 0
+  var endings_heard = [0; 6], chains = 0
   for seed in 0..2000 {
     var rng = random.new(seed)
     court = if seed % 2 == 0 { scattered_court(seed) } else { court_in_the_road(seed) }
@@ -106,6 +106,7 @@ test "each roll gets one proclamation, in order, with its queue, its distance an
           :camel(camel) => (3, "is humbled before {titles.camel_name(0, camel)},")
           :queue(queue) =>
             (4, "is checked at the frontier of the Taxi Dominion of {titles.camel_name(0, queue)}.")
+          :gate => (5, "dips its lamps before Her Majesty")
         }
 
         far = if lurch.tiles == 1 { "one whole length" } else { "{lurch.tiles} lengths" }

@@ -103,6 +103,8 @@ fn extent(journey: Journey, lurch: Lurch) -> Text {
 fn ending(journey: Journey, lurch: Lurch) -> Text {
   match lurch.stopped_by {
     :wall => "meets the wall at the end of the world"
+    :gate if journey.is_in_last_court() => "dips its lamps before Her Majesty, who sleeps on"
+    :gate => "is turned back at the gate, which no wheel has ever passed"
     :you => "halts a hand's breadth from your sandals"
     :camel(camel) if camel == lurch.queue => "finds its sovereign seated before it again"
     :camel(camel) =>

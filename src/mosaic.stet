@@ -96,7 +96,7 @@ fn has_tracks(court: Court, lurches: [Lurch], tile: Tile) -> Bool {
 fn patch_at(journey: Journey, lurches: [Lurch], tile: Tile) -> Patch {
   court = journey.court
   match court.obstacle_at(tile) {
-    some(:wall) => wall_patch(journey, tile)
+    some(:wall | :gate) => wall_patch(journey, tile)
     some(:you) => Patch { text: " @ ", ink: white, ground: black }
     some(:camel(camel)) => camel_patch(camel)
     some(:queue(number)) => vehicle_patch(court.queues[number], number, tile)

@@ -61,6 +61,9 @@ pub fn status(journey: Journey) -> Text {
 fn describe(journey: Journey, obstacle: Obstacle) -> Text {
   match obstacle {
     :wall => "That's beyond the court. The wall is ancient, beautiful and solid."
+    :gate if journey.is_in_last_court() =>
+      "Her Majesty blocks the pump. She is expecting something."
+    :gate => "That's the gate. Type gate to go through it."
     :you => "You are there already."
     :camel(camel) =>
       "{titles.camel_name(journey.stage, camel)} is sitting there. {where_to_stand(journey, camel)}"
@@ -83,7 +86,7 @@ pub fn explain(journey: Journey, refusal: Refusal) -> Text {
   match refusal {
     :blocked(obstacle) => describe(journey, obstacle)
     :already_there => describe(journey, :you)
-    :blocked_by_majesty => "Her Majesty blocks the pump. She is expecting something."
+    :blocked_by_majesty => describe(journey, :gate)
     :no_way(tile) => "There's no way through to {tile.name()}."
     :out_of_reach(camel) if camel >= journey.court.camels.size => "No such camel holds court here."
     :out_of_reach(camel) => "{titles.camel_name(journey.stage, camel)} needs you two tiles away, with room to step. {where_to_stand(journey, camel)}"
