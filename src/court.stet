@@ -87,6 +87,8 @@ spec fn is_enclosed(walls: Walls, q: Queue) -> Bool {
   0 <= left(q) and right(q) < walls.width and 0 <= top(q) and bottom(q) < walls.height
 }
 
+pub fn Walls.gate(self) -> Tile { Tile { x: @width, y: @gate_row } }
+
 // The tile just inside the gate.
 pub fn Walls.threshold(self) -> Tile { Tile { x: @width - 1, y: @gate_row } }
 
@@ -168,7 +170,10 @@ pub fn Court.obstacle_at(self, tile: Tile) -> Obstacle? {
   claim (result is none) == is_vacant(self, tile)
   claim if result is some(obstacle) { is_at(self, obstacle, tile) }
 
-  if not @walls.enclose(tile) { return :wall }
+  if not @walls.enclose(tile) {
+    return if tile == @walls.gate() { :gate } else { :wall }
+  }
+
   if tile == @you { return :you }
   if @camels.find(tile) is some(camel) { return :camel(camel) }
   if @queues.find_where(queue => queue.covers(tile)) is some(queue) { return :queue(queue) }

@@ -70,10 +70,10 @@ fn camel_patch(camel: Int) -> Patch {
 }
 
 fn wall_patch(journey: Journey, tile: Tile) -> Patch {
-  if tile != journey.court.walls.threshold().toward(:east) {
-    return wall_tiles[journey.stage][(tile.x + tile.y).floor_mod(2)]
-  }
+  wall_tiles[journey.stage][(tile.x + tile.y).floor_mod(2)]
+}
 
+fn gate_patch(journey: Journey) -> Patch {
   if journey.is_in_last_court() {
     Patch { text: "∩♛∩", ink: gold, ground: black }
   } else {
@@ -96,7 +96,8 @@ fn has_tracks(court: Court, lurches: [Lurch], tile: Tile) -> Bool {
 fn patch_at(journey: Journey, lurches: [Lurch], tile: Tile) -> Patch {
   court = journey.court
   match court.obstacle_at(tile) {
-    some(:wall | :gate) => wall_patch(journey, tile)
+    some(:wall) => wall_patch(journey, tile)
+    some(:gate) => gate_patch(journey)
     some(:you) => Patch { text: " @ ", ink: white, ground: black }
     some(:camel(camel)) => camel_patch(camel)
     some(:queue(number)) => vehicle_patch(court.queues[number], number, tile)
