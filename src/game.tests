@@ -46,6 +46,18 @@ test "an offer between two camels has to name one" {
   expect game.hear("offer b").ends_with("0 dates, too few to satisfy Her Majesty. Try undo.")
 }
 
+// Dame Barley, who is camel B, is in reach at c4. Baron Apricot is far off, at f7.
+fn game_by_barley() -> Game {
+  stage = Stage { court: court_with([lorries("e7", :east, 2), lorries("c3", :south, 3)]), par: 1 }
+  Game.new(Journey.new([stage, stage, stage]), 1, :plain)
+}
+
+test "a date that's meant for one camel doesn't go to another" {
+  var game = game_by_barley()
+  _ = game.respond(each("offer A the date", "offer Brocade", "offer a date to f7"))
+  expect game.history.past.size == 0
+}
+
 // You're at c5, holding up one queue, whose flank holds up another in row 2.
 fn game_in_the_road() -> Game {
   seated = court_with([lorries("c3", :south, 3), lorries("e2", :west, 3)])
