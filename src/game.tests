@@ -58,6 +58,42 @@ test "a date that's meant for one camel doesn't go to another" {
   expect game.history.past.size == 0
 }
 
+test "however a camel is named, it gets the date if it's here and in reach, and nobody else does" {
+  var fed = 0
+  for seed in 0..40 {
+    var rng = random.new(seed)
+    stage = seed % 3
+    stages = List.filled(stage, Stage { court: court_with([]), par: 0 })
+      + [Stage { court: scattered_court(seed), par: 1 }]
+    var start = Game.new(Journey.new(stages), seed, :plain)
+    _ = start.respond("gate ".repeat(stage))
+    court = copy start.history.now.court
+
+    for camel, seat in court.camels {
+      home = rng.below(3)
+      name = "{titles.camel_name(home, camel).cut(' ').1 else panic("a rank comes first")}"
+      letter = "{titles.camel_letter(camel)}"
+      var lines: List<Text> = ["offer to {seat.name()}", "offer a date to {seat.name()}"]
+      for form in ["o _", "offer _ a date", "offer _ the date", "offer to _", "offer a date to _"] {
+        lines += [form.replace("_", letter), form.replace("_", name)]
+      }
+
+      for line in lines {
+        var game = copy start, expected = copy start.history
+        if court.landing(camel) is not none and (home == stage or not line.contains(name)) {
+          _ = expected.make(:offer(camel))
+          fed += 1
+        }
+
+        _ = game.respond(line)
+        expect (line, game.history) == (line, expected)
+      }
+    }
+  }
+
+  expect fed > 0
+}
+
 // You're at c5, holding up one queue, whose flank holds up another in row 2.
 fn game_in_the_road() -> Game {
   seated = court_with([lorries("c3", :south, 3), lorries("e2", :west, 3)])
