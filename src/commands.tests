@@ -17,6 +17,10 @@ test "an offer may name a camel, Her Majesty or nobody" {
   expect parse("o c4") == [Command.offer_nearby, Command.move(:walk(at("c4")))]
 }
 
+test "the command that follows an offer isn't taken for a camel" {
+  expect parse(each("offer then e", "offer, e")) == [Command.offer_nearby] + moves([:step(:east)])
+}
+
 test "undo may have a count" {
   expect parse("u undo 12 look") == [Command.undo(1), Command.undo(12), Command.look]
 }
