@@ -21,6 +21,21 @@ test "the command that follows an offer isn't taken for a camel" {
   expect parse(each("offer then e", "offer, e")) == [Command.offer_nearby] + moves([:step(:east)])
 }
 
+test "two commands that are set apart mean just what they would on two lines" {
+  samples = [
+    "n", "e", "sw", "c4", "to c4", "g", "r", "l", "h", "?", "q", "u", "undo 2", "o", "offer a",
+    "offer a date", "offer barley", "offer her", "date",
+  ]
+  for first in samples {
+    for second in samples {
+      for joint in [", ", ";", " then ", " and ", " and then go ", " walk "] {
+        line = "{first}{joint}{second}"
+        expect (line, parse(line)) == (line, parse(first) + parse(second))
+      }
+    }
+  }
+}
+
 test "undo may have a count" {
   expect parse("u undo 12 look") == [Command.undo(1), Command.undo(12), Command.look]
 }
