@@ -8,7 +8,8 @@ pub type Command = move(Move) | offer_nearby | undo(Int) | restart | look | hint
 
 pub data UnknownWord { word: Text }
 
-const separators = ascii_set(" \t,;")
+const blanks = ascii_set(" \t")
+const stops = ascii_set(",;")
 
 // Words that may be put in to make a sentence, as in "offer a date to Apricot".
 const padding = ["go", "walk", "to", "the", "then", "and", "date"]
@@ -24,14 +25,21 @@ table command_for(word: Str) -> Command? {
 }
 
 pub fn parse(line: Str) -> List<Command> {
+  var commands = List<Command>()
+  for clause in line.lower_ascii().split_in(stops) { commands.append(parse_clause(clause)) }
+  commands
+}
+
+fn parse_clause(clause: Str) -> List<Command> {
   var words = Deque<Text>()
-  for word in line.lower_ascii().split_in(separators) {
+  for word in clause.split_in(blanks) {
     if word == "date" and words.last() == "a" { _ = words.pop_back() }  // That wasn't camel A.
-    if not word.is_empty() and not padding.has(word) { words.push_back(word) }
+    if not word.is_empty() { words.push_back(word) }
   }
 
   var commands = List<Command>()
   while words.pop_front() is some(word) {
+    if padding.has(word) { continue }
     if word is "offer" | "o" {
       commands.push(take_offer(edit words))
     } else if word is "undo" | "u" {
@@ -51,8 +59,10 @@ pub fn parse(line: Str) -> List<Command> {
   commands
 }
 
-// Takes the words after "offer" that say who gets the date, if there are any.
+// Takes the words after "offer" that say who gets the date, if there are any. It doesn't look past
+// a word such as "then", which begins another command.
 fn take_offer(edit words: Deque<Text>) -> Command {
+  while words.first() is some("the" | "date" | "to") { _ = words.pop_front() }
   if words.first() is some(word) and titles.camel_called(word) is some(camel) {
     _ = words.pop_front()
     return :move(:offer(camel))
