@@ -3,8 +3,19 @@ import ./grid { Heading, Tile }
 import ./journey { Move }
 import ./titles
 
-// `offer_nearby` is an offer that names nobody.
-pub type Command = move(Move) | offer_nearby | undo(Int) | restart | look | hint | help | quit
+// `offer_nearby` is an offer that names nobody. Who has a name or a seat depends on the court that
+// you've reached by then.
+pub type Command =
+  | move(Move)
+  | offer_nearby
+  | offer_by_name(Text)
+  | offer_by_seat(Tile)
+  | undo(Int)
+  | restart
+  | look
+  | hint
+  | help
+  | quit
 
 pub data UnknownWord { word: Text }
 
@@ -62,10 +73,11 @@ fn parse_clause(clause: Str) -> List<Command> {
 // Takes the words after "offer" that say who gets the date, if there are any. It doesn't look past
 // a word such as "then", which begins another command.
 fn take_offer(edit words: Deque<Text>) -> Command {
-  while words.first() is some("the" | "date" | "to") { _ = words.pop_front() }
-  if words.first() is some(word) and titles.camel_called(word) is some(camel) {
+  var follows_to = false
+  while words.first() is some("the" | "date" | "to") { follows_to = words.pop_front() == "to" }
+  if words.first() is some(word) and offer_to_camel(word, follows_to) is some(offer) {
     _ = words.pop_front()
-    return :move(:offer(camel))
+    return offer
   }
 
   var command = Command.offer_nearby
@@ -75,6 +87,13 @@ fn take_offer(edit words: Deque<Text>) -> Command {
   }
 
   command
+}
+
+// Reads a camel's letter, name or seat. Without "to", a tile is a walk that follows the offer.
+fn offer_to_camel(word: Str, follows_to: Bool) -> Command? {
+  if word.bytes is [letter] and letter is 'a'..='z' { return :move(:offer(Int(letter) - Int('a'))) }
+  if titles.is_camel_name(word) { return :offer_by_name(word) }
+  if follows_to { :offer_by_seat(try Tile.from_name(word)) } else { none }
 }
 
 // Reads a heading such as "north", or a run of initials such as "nne".

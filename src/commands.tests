@@ -9,8 +9,8 @@ test "steps and walks" {
 }
 
 test "an offer may name a camel, Her Majesty or nobody" {
-  expect parse(each("offer A", "o a", "offer a date to Apricot", "offer a date to a"))
-    == moves([:offer(0)])
+  expect parse(each("offer A", "o a", "offer a date to a")) == moves([:offer(0)])
+  expect parse("offer a date to Apricot") == [Command.offer_by_name("apricot")]
   expect parse("offer e e") == moves([:offer(4), :step(:east)])
   expect parse(each("offer majesty", "offer Her Majesty a date")) == moves([:offer_to_majesty])
   expect parse(each("offer", "offer a date")) == [Command.offer_nearby]

@@ -10,6 +10,7 @@ import ./history { History }
 import ./journey { Journey, Move }
 import ./mosaic { Paint }
 import ./narrator
+import ./titles
 
 const page_width = 79.0
 
@@ -74,6 +75,9 @@ fn Game.obey(edit self, command: Command, edit reply: Reply) -> Bool {
   match command {
     :move(move) => return @make(move, edit reply)
     :offer_nearby => return @offer_nearby(edit reply)
+    :offer_by_name(name) =>
+      return @offer_to(titles.camel_called(@history.now.stage, name), edit reply)
+    :offer_by_seat(tile) => return @offer_to(@history.now.court.camels.find(tile), edit reply)
     :undo(count) => return @undo(count, edit reply)
     :restart => {
       @history.restart()
@@ -146,6 +150,12 @@ fn Game.make(edit self, move: Move, edit reply: Reply) -> Bool {
 
   if is_cut_off { reply.say("The traffic has cut you off.") }
   not is_cut_off
+}
+
+fn Game.offer_to(edit self, named: Int?, edit reply: Reply) -> Bool {
+  if named is some(camel) { return @make(:offer(camel), edit reply) }
+  reply.say(narrator.no_such_camel)
+  false
 }
 
 fn Game.offer_nearby(edit self, edit reply: Reply) -> Bool {

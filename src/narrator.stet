@@ -82,13 +82,15 @@ fn where_to_stand(journey: Journey, camel: Int) -> Text {
   "You could tempt it from {stands.join(" or ")}."
 }
 
+pub const no_such_camel = "No such camel holds court here."
+
 pub fn explain(journey: Journey, refusal: Refusal) -> Text {
   match refusal {
     :blocked(obstacle) => describe(journey, obstacle)
     :already_there => describe(journey, :you)
     :blocked_by_majesty => describe(journey, :gate)
     :no_way(tile) => "There's no way through to {tile.name()}."
-    :out_of_reach(camel) if camel >= journey.court.camels.size => "No such camel holds court here."
+    :out_of_reach(camel) if camel >= journey.court.camels.size => no_such_camel
     :out_of_reach(camel) => "{titles.camel_name(journey.stage, camel)} needs you two tiles away, with room to step. {where_to_stand(journey, camel)}"
     :far_from_majesty =>
       "Her Majesty does not come to you. Stand beside her, at the end of the last court."

@@ -42,16 +42,13 @@ pub fn camel_name(stage: Int, camel: Int) -> Text {
   "{household.ranks[camel % household.ranks.size]} {household.names[camel]}"
 }
 
-// The camel that a lower-case word stands for, whether it's a letter or a name.
-pub fn camel_called(word: Str) -> Int? {
-  if word.bytes is [letter] and letter is 'a'..='z' { return Int(letter) - Int('a') }
-  for household in households {
-    if household.names.find_where(name => name.lower_ascii() == word) is some(camel) {
-      return camel
-    }
-  }
+// The camel that has this lower-case name in one court.
+pub fn camel_called(stage: Int, word: Str) -> Int? {
+  households[stage].names.find_where(name => name.lower_ascii() == word)
+}
 
-  none
+pub fn is_camel_name(word: Str) -> Bool {
+  households.any(household => household.names.any(name => name.lower_ascii() == word))
 }
 
 pub table plural(vehicle: Vehicle) -> Str {
