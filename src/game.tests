@@ -113,6 +113,13 @@ test "traffic that you free on your way out is proclaimed too" {
   expect reply.contains("Court 2 of 2")
 }
 
+test "you aren't sent to tempt a camel across a tile that traffic will take as you leave it" {
+  seated = court_with([lorries("d6", :north, 2), lorries("c3", :south, 3)])
+  court = seated.with_you_at(at("c5")).without_camel(1)
+  var game = Game.new(Journey.new([Stage { court, par: 1 }]), 1, :plain)
+  expect not game.hear("offer a").contains("b5")
+}
+
 test "neither the gate nor Her Majesty is taken for a wall" {
   stage = Stage { court: court_with([lorries("d4", :east, 3)]), par: 1 }
   var game = Game.new(Journey.new([stage, stage]), 1, :plain)
