@@ -2,6 +2,7 @@ import random
 import ./fixtures {
   at, court_in_the_road, court_with, lorries, random_move, scattered_court, short_journey,
 }
+import ./grid { Heading }
 import ./journey { Stage }
 import ./titles
 
@@ -118,6 +119,28 @@ test "you aren't sent to tempt a camel across a tile that traffic will take as y
   court = seated.with_you_at(at("c5")).without_camel(1)
   var game = Game.new(Journey.new([Stage { court, par: 1 }]), 1, :plain)
   expect not game.hear("offer a").contains("b5")
+}
+
+test "you're told to tempt a camel from just the tiles where a walk and an offer would feed it" {
+  var told_in_the_road = 0
+  for seed in 0..600 {
+    court = if seed % 3 == 0 { scattered_court(seed) } else { court_in_the_road(seed) }
+    start = Journey.new([Stage { court, par: 0 }])
+    for camel, seat in court.camels {
+      advice = narrator.explain(start, :out_of_reach(camel))
+      for heading in Heading.all {
+        stand = seat.toward(heading, 2)
+        var journey = copy start
+        _ = journey.make(:walk(stand)) catch _ {}
+        _ = journey.make(:offer(camel)) catch _ {}
+        is_fed = journey.court.you == stand and journey.dates == 0
+        expect advice.contains(" {stand.name()}") == is_fed
+        if is_fed and court.is_held_up_by_you() { told_in_the_road += 1 }
+      }
+    }
+  }
+
+  expect told_in_the_road > 0
 }
 
 test "neither the gate nor Her Majesty is taken for a wall" {
