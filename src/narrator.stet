@@ -5,7 +5,7 @@ import ./grid { Heading }
 import ./hints { Advice }
 import ./journey { Journey, Refusal }
 import ./titles
-import ./walking { Reach }
+import ./walking { walk_toward }
 
 pub const opening = [
   "You enter the greatest traffic jam in the desert on foot, with an empty fuel can and a pocket of dates. Three courts lie between you and the pump, where the eldest of all camels reclines and expects your last one.",
@@ -74,10 +74,15 @@ fn describe(journey: Journey, obstacle: Obstacle) -> Text {
 
 fn where_to_stand(journey: Journey, camel: Int) -> Text {
   seat = journey.court.camels[camel]
-  reach = Reach.of(journey.court)
-  stands = Heading.all
-    .filter(heading => reach.has(seat.toward(heading)) and reach.has(seat.toward(heading, 2)))
-    .map(heading => seat.toward(heading, 2).name())
+  var stands = List<Text>()
+  for heading in Heading.all {
+    // The walk is tried out, since it frees any traffic that you're holding up.
+    stand = seat.toward(heading, 2)
+    var court = copy journey.court
+    _ = walk_toward(edit court, stand)
+    if court.you == stand and court.landing(camel) is not none { stands.push(stand.name()) }
+  }
+
   if stands.is_empty() { return "You can't yet get to a place to tempt it from." }
   "You could tempt it from {stands.join(" or ")}."
 }
