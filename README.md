@@ -56,6 +56,8 @@ Proved of every move, whether it's a step, a walk, `gate` or an offer:
   and wrapping and printing the reply, are only tested.
 
 Proved of every jam that's built:
+- It has three courts, each narrower and shorter than the last, and every queue starts right behind
+  its own camel.
 - It can be solved, and however you play, the date that buys fuel is your last.
 - The solver finds a way through a court whenever there's one within its limit, and no way takes
   fewer dates.

@@ -28,6 +28,12 @@ spec fn has_long_queues(court: Court) -> Bool {
   every queue in court.queues { queue.length >= min_queue_length }
 }
 
+// Whether each queue has its own camel seated right in front of it.
+pub spec fn is_held_by_camels(court: Court) -> Bool {
+  court.camels.size == court.queues.size
+    and every number, queue in court.queues { court.camels[number] == queue.ahead() }
+}
+
 // Whether no sum about a queue's tiles could overflow. A nudge moves its head by up to three.
 spec fn is_nearby(queue: Queue) -> Bool {
   -3 <= queue.head.x <= max_side + 2
@@ -45,6 +51,7 @@ const tolerable_flaws = 6  // This is less than a missing date or a missing tric
 pub type Draft { pub readonly court: Court, pub readonly plan: Plan, flaws: Int, prop: Int? }
   claim is_at_rest(@court) and is_par(@court, @plan.dates) and has_long_queues(@court)
   claim leads_out(@court, @plan.legs, @plan.dates) and @plan.end.walls == @court.walls
+  claim is_held_by_camels(@court) and @court.queues.size <= max_queues
   claim if @prop is some(camel) { 0 <= camel < @court.queues.size }
 
 // If no attempt is good enough, this returns the one that came closest.
@@ -52,7 +59,8 @@ pub fn build(brief: Brief, entry_row: Int, edit rng: Rng) -> Draft {
   proved require brief.is_sensible() and 0 <= entry_row < brief.height
   claim never panics
   claim result.plan.dates <= brief.par
-  claim result.court.walls.width == brief.width and result.court.you.x == 0
+  claim result.court.walls.width == brief.width and result.court.walls.height == brief.height
+  claim result.court.you.x == 0
 
   var best = attempt(brief, entry_row, edit rng)
   for _ in 1..max_attempts {
@@ -86,6 +94,7 @@ fn attempt(brief: Brief, entry_row: Int, edit rng: Rng) -> Draft {
 // Weighs how far a court falls short of the brief. It's none if it can't be solved within par.
 fn judge(court: Court, brief: Brief) -> Draft? {
   proved require is_at_rest(court) and has_long_queues(court) and brief.is_sensible()
+  proved require is_held_by_camels(court) and court.queues.size <= max_queues
   claim never panics
 
   plan = try solve(court, brief.par)
@@ -144,7 +153,7 @@ fn find_prop(end: Court) -> Int? {
 // Either nudges one queue, or takes away up to two and adds one or two.
 fn vary(draft: Draft, edit rng: Rng) -> Court {
   claim never panics
-  claim has_long_queues(result)
+  claim has_long_queues(result) and is_held_by_camels(result) and result.queues.size <= max_queues
   claim is_at_rest(result) and result.walls == draft.court.walls and result.you.x == 0
 
   var queues = copy draft.court.queues, to_add = 0

@@ -109,6 +109,7 @@ fn Game.make(edit self, move: Move, edit reply: Reply) -> Bool {
 
   claim History.make failed _
     or (last History.make returned lurches and Herald.proclaim.calls.size == lurches.size)
+  claim before History.make(_, made) { made == move }
   claim History.make.calls.size <= 1
   claim after Herald.proclaim returned words { Reply.say(text: words) called }
   claim (old reply).lines.is_prefix_of(reply.lines)

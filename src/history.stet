@@ -35,6 +35,10 @@ pub fn History.make(edit self, move: Move) -> List<Lurch> {
   claim if succeeds { @past == old @past + [old @now] } else { self == old self }
   claim if succeeds { is_true_account(old @now, move, result, @now) }
 
+  // It only refuses what the journey does, so what's proved to be allowed there is allowed here.
+  claim before Journey.make(journey, made) { journey == old @now and made == move }
+  claim if fails { Journey.make failed _ }
+
   before = copy @now
   lurches = @now.make(move)
   @past.push(before)

@@ -24,6 +24,18 @@ pub fn generate(seed: Int) -> Jam {
   claim is_solution(result.start, result.solution)
   claim result.start.is_fair()
 
+  // There are three courts, each smaller than the one before.
+  spec stages = result.start.stages
+  claim stages.size == 3 and every later in 1..3 {
+    stages[later].court.walls.width < stages[later - 1].court.walls.width
+      and stages[later].court.walls.height < stages[later - 1].court.walls.height
+  }
+
+  // A camel holds up every queue, and there are no more of them than have names and colours.
+  claim every stage in stages {
+    builder.is_held_by_camels(stage.court) and stage.court.queues.size <= builder.max_queues
+  }
+
   drafts = cores.map([0, 1, 2], number => {
     var rng = random.stream(seed, number)
     builder.build(briefs[number], briefs[number].height / 2, edit rng)
