@@ -13,7 +13,7 @@ pub data Brief {
   height: Int,
   par: Size,          // the fewest dates that get you through
   traffic: Int,       // how many tiles the vehicles cover
-  needs_trick: Bool,  // whether you have to seat a camel where it halts another's traffic
+  needs_trick: Bool,  // whether its plan has to seat a camel where it halts another's traffic
 }
 
 spec fn Brief.is_sensible(self) -> Bool {

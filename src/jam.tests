@@ -6,8 +6,16 @@ test "a jam has three ever tighter courts, and leaves one date for Her Majesty" 
   expect jam.start.stages.map(stage => (stage.court.walls.width, stage.par))
     == [(13, 3), (11, 4), (9, 5)]
 
-  var journey = copy jam.start
-  for move in jam.solution[..jam.solution.size - 1] { _ = journey.make(move) }
+  var journey = copy jam.start, has_trick = [false; 3]
+  for move in jam.solution[..jam.solution.size - 1] {
+    for lurch in journey.make(move) {
+      :camel(camel) = lurch.stopped_by else continue
+      has_moved = journey.court.camels[camel] != journey.stages[journey.stage].court.camels[camel]
+      if camel != lurch.queue and has_moved { has_trick[journey.stage] = true }
+    }
+  }
+
+  expect has_trick[1] and has_trick[2]  // A camel that you seated halts another's traffic.
   expect journey.is_beside_majesty() and journey.dates == 1
   expect is_solution(jam.start, jam.solution)
 }
