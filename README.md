@@ -22,14 +22,15 @@ date for the eldest camel, who reclines before the pump.
     tmp/main      # a new jam
     tmp/main 3    # jam 3. Try `offer`, then `h7 offer`, then `undo 2`
 
-It needs a UTF-8 terminal of 80 columns, and takes a second or so to build a jam. The map is coloured
-on a terminal, unless NO_COLOR is set. `--colour` and `--plain` override that.
+It needs a UTF-8 terminal of 80 columns, and takes a second or so to build a jam, or now and then
+several. The map is coloured on a terminal, unless NO_COLOR is set. `--colour` and `--plain` override that.
 
 | Type | To |
 |-|-|
 | `c4` | walk to that tile |
 | `n`, `s`, `e`, `w`, `nne` | take steps |
 | `offer`, `offer B` | give a date to the camel in reach, or to camel B |
+| `offer Barley`, `offer to c4` | the same, naming the camel or its tile |
 | `gate` | walk on to the next court, or up to Her Majesty |
 | `undo`, `undo 5`, `restart` | take back moves, or start this court again |
 | `hint` | hear what to do next, or how far to go back |
@@ -71,4 +72,5 @@ Only tested:
 - That a seed repeats its jam, that the courts take 3, 4 and 5 dates, and that the builder works in a
   camel that halts another's traffic. slow/many_seeds.sh wins 300 jams.
 - That a hint sends you back no farther than it must, and that one hint after another leads to the pump.
-- Reading commands, the map and all of the wording.
+- Reading commands, and turning them into moves and undos, including which camel an offer means.
+- The map, the advice on where to stand, and all of the wording.
