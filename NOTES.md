@@ -1,18 +1,10 @@
 # Notes
 
 ## Open questions about the spec
-- How near must you be to offer a date? Decided: two tiles away in a row or a column, with the tile
-  between free, so that the camel has somewhere to step. Her Majesty is fed from the tile beside her.
-- Does a queue that something else has stopped ever roll again? Decided: yes, as soon as the tile
-  ahead of it is free, even if it was you who stood there.
-- Are there dates to spare? Decided: no. The pocket holds the fewest that will pass the three courts,
-  and one more, so the date that she gets is always the last.
-- Must the trick of halting another camel's traffic be the only way through? Decided: no. Now and then
-  another way is just as cheap. Ruling that out would give old seeds new jams.
-- Should the game say as soon as a jam can't be won? Decided: only a hint does, so that the line under
-  the map doesn't give the puzzle away.
-- Does a queue that you're holding up roll as you leave by the gate? Decided: no. Nothing more is heard
-  of a court once you've left it.
+- Does a line such as `n undo`, which ends with the moves that it began with, change them? Decided:
+  no, so it writes nothing.
+- May a chronicle have stray spaces, or numbers such as `c04` and `jam +4`? Decided: no, they're
+  another kind of line. But a line of nothing but spaces is blank, and blank lines may come first.
 
 ## Rules that must always hold
 1. Every jam can be solved, with exactly one date left for Her Majesty. No play leaves more.
@@ -27,17 +19,27 @@
 7. I only get fuel by giving Her Majesty a date, at the pump.
 8. Each roll is proclaimed, once and in order, with its queue, how far it went and what stopped it.
 9. Until I have fuel, a hint always has a way on, or a way back to where the jam can be won.
+10. A resumed game is the game that I left: the same courts, pocket and moves to take back.
+11. No file, however edited, gives a position that play couldn't reach.
+12. A save never destroys another game's, and being killed or failing to write leaves the old file or
+    the new one, whole.
 
 ## Other rules
+- A camel takes a date from two tiles away in a row or a column, with the tile between free. Her
+  Majesty is fed from the tile beside her.
+- A queue that was stopped rolls again as soon as the tile ahead of it is free, even if it was you who
+  stood there. But not as you leave by the gate: nothing more is heard of a court once you've left it.
+- The pocket holds the fewest dates that will pass the three courts, and one more.
 - The tempted camel's own queue rolls first. Any others that are free then roll one at a time, each
   as far as it can, earliest letter first.
 - A camel can be tempted again and again, even when it holds up nothing.
 - The gates are one-way, apart from undo.
 - You may overspend, even the last date. The line under the map says when too few are left for the
-  later courts and Her Majesty, who gives no fuel for an empty hand.
+  later courts and Her Majesty, who gives no fuel for an empty hand. Otherwise only a hint says that
+  a jam can't be won.
 - The first court needn't use the trick of halting another camel's traffic. In the other two, a
-  cheapest solution does. If the builder's bounded search ever fell short, the court would be easier,
-  and the pocket would be smaller to match.
+  cheapest solution does, though now and then another way is just as cheap. If the builder's bounded
+  search ever fell short, the court would be easier, and the pocket would be smaller to match.
 - Each step, walk, offer or restart is one move for undo. The game stays open after the victory, so
   that it can be taken back too.
 - A line with an unknown word does nothing. Otherwise it runs until a command is refused, or a walk is
@@ -47,4 +49,25 @@
   or is refused, as it is for a name from another court.
 - A single letter right after `offer` is a camel's, except in "a date". To follow an offer with a
   one-letter command, set it apart, as in `offer, e` or `offer then e`.
-- Hints are free. The end of input ends the game with exit code 0, and nothing is saved.
+- Hints are free. The end of input ends the game with exit code 0.
+
+### Saved games
+- A name is a letter from a to z, then up to 29 letters, digits or hyphens, and is put in lower case.
+  The word after `save as` is always the name, even if it's `quit`, but a comma or a semicolon ends it.
+- Saving is free, isn't a move and draws no map. It writes the moves made up to that point in its line.
+- Once a game has a name, each line that changes its moves silently updates its file, before the reply
+  is printed. A game without a name writes nothing.
+- A new name leaves the old file as it was last written, without the earlier moves of the same line.
+- A game writes only where there's no file, or where the file is, byte for byte, as this game last read
+  or wrote it. That includes the files of its earlier names.
+- A refused `save` stops its line, and leaves the game's name as it was. A failed update is reported at
+  the very end of the reply, even after a refused `save`. The moves stand, and the next change tries again.
+- The file is the line `jam SEED`, and then a line for each move that stands, oldest first: `c4`, `north`
+  (and the other three), `gate`, `offer B`, `offer majesty` or `restart`. A walk that traffic cut off is
+  written as it was asked for. Reading also allows either case, blank lines, CRLF and no final newline.
+- `--resume` says how many moves were made in place of the opening, and shows the map. Old rolls aren't
+  proclaimed again, and the herald's later phrases may differ. A won or hopeless game resumes too, and
+  there's no limit on moves.
+- A file that's missing or unreadable, or has any other line or a move that the rules refuse, prints
+  nothing on standard output and exits with 1. The error names the file and its first such line, counting
+  blank ones, or line 1 if all are blank. A bad name, or a SEED beside `--resume`, exits with 2.
