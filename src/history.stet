@@ -2,7 +2,15 @@
 import ./court { Lurch }
 import ./journey { Journey, Move, is_true_account }
 
-pub type History { pub readonly now: Journey, pub readonly past: List<Journey> = [] }
+// What counts as one move, for undo and in a saved game.
+pub type Deed = move(Move) | restart
+
+pub type History {
+  pub readonly now: Journey,
+  pub readonly past: List<Journey> = [],
+  pub readonly deeds: List<Deed> = [],  // what you did in each of those journeys
+}
+  claim @deeds.size == @past.size
   // It's all one jam, and you never go back to an earlier court, except by undo.
   claim every journey in @past {
     journey.stages == @now.stages and journey.stage <= @now.stage
@@ -33,6 +41,7 @@ pub fn History.new(take start: Journey) -> History {
 // Fails as `Journey.make` does.
 pub fn History.make(edit self, move: Move) -> List<Lurch> {
   claim if succeeds { @past == old @past + [old @now] } else { self == old self }
+  claim if succeeds { @deeds == old @deeds + [Deed.move(move)] }
   claim if succeeds { is_true_account(old @now, move, result, @now) }
 
   // It only refuses what the journey does, so what's proved to be allowed there is allowed here.
@@ -42,12 +51,14 @@ pub fn History.make(edit self, move: Move) -> List<Lurch> {
   before = copy @now
   lurches = @now.make(move)
   @past.push(before)
+  @deeds.push(:move(move))
   lurches
 }
 
 // Goes back to how this court was when you came into it. That can be taken back too.
 pub fn History.restart(edit self) {
   claim @past == old @past + [old @now] and @now.stage == (old @now).stage
+  claim @deeds == old @deeds + [Deed.restart]
   claim @now.has_just_arrived()
 
   // Everything is as you found it, including your pocket.
@@ -57,6 +68,7 @@ pub fn History.restart(edit self) {
 
   arrival = copy (@past.first_where(journey => journey.stage == @now.stage) else @now)
   @past.push(replace(edit @now, arrival))
+  @deeds.push(:restart)
 }
 
 // Takes back the last `count` moves. Returns false, and does nothing, if there aren't that many.
@@ -66,12 +78,14 @@ pub fn History.undo(edit self, count: Int) -> Bool {
     @now == (old @past)[@past.size] and @past == (old @past)[..(old @past).size - count]
   }
 
+  claim @deeds == (old @deeds)[..@past.size]
   claim if not result { self == old self }
 
   if not (1 <= count <= @past.size) { return false }
   kept = @past.size - count
   @now = @past[kept]
   @past.truncate(kept)
+  @deeds.truncate(kept)
   true
 }
 

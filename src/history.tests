@@ -54,3 +54,13 @@ test "a restart before any move changes nothing, and one after the victory empti
   history.restart()
   expect history.now.stage == 1 and history.now.dates == 2 and not history.now.has_fuel
 }
+
+test "the deeds are the moves that stand, without those that were refused or taken back" {
+  var history = History.new(short_journey())
+  _ = history.make(:step(:north))
+  expect history.make(:step(:west)) fails _
+  history.restart()
+  for move in through_a_court { _ = history.make(move) }
+  expect history.undo(2)
+  expect history.deeds == [Deed.move(:step(:north)), Deed.restart, Deed.move(:walk(at("a7")))]
+}
