@@ -53,6 +53,12 @@ pub fn court_in_the_road(seed: Int) -> Court {
     .without_camel(court.camels.size - 1)
 }
 
+// You're at c5, holding up one queue, whose flank holds up another in row 2.
+pub fn court_that_cuts_you_off() -> Court {
+  seated = court_with([lorries("c3", :south, 3), lorries("e2", :west, 3)])
+  seated.with_you_at(at("c5")).without_camel(1).without_camel(0)
+}
+
 // A step, a walk or an offer to a camel. Most are refused.
 pub fn random_move(court: Court, edit rng: random.Rng) -> Move {
   match rng.below(4) {

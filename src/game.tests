@@ -1,6 +1,7 @@
 import random
 import ./fixtures {
-  at, court_in_the_road, court_with, lorries, random_move, scattered_court, short_journey,
+  at, court_in_the_road, court_that_cuts_you_off, court_with, lorries, random_move, scattered_court,
+  short_journey,
 }
 import ./grid { Heading }
 import ./journey { Stage }
@@ -95,10 +96,8 @@ test "however a camel is named, it gets the date if it's here and in reach, and 
   expect fed > 0
 }
 
-// You're at c5, holding up one queue, whose flank holds up another in row 2.
 fn game_in_the_road() -> Game {
-  seated = court_with([lorries("c3", :south, 3), lorries("e2", :west, 3)])
-  stage = Stage { court: seated.with_you_at(at("c5")).without_camel(1).without_camel(0), par: 0 }
+  stage = Stage { court: court_that_cuts_you_off(), par: 0 }
   Game.new(Journey.new([stage, stage]), 1, :plain)
 }
 
