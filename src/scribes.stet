@@ -1,0 +1,66 @@
+// Keeps one game's files in the current folder, and never writes over another game's.
+import file_changes
+import io
+
+const name_characters = ascii_set_where(c => c is 'a'..='z' | '0'..='9' | '-')
+
+pub const name_rule = "A name is a letter, then up to 29 letters, digits or hyphens."
+
+pub type Name { word: Text }
+
+pub Name is Shown {
+  fn text(self) -> Text { @word }
+}
+
+pub Name is FromText {
+  misfit = "must be a letter, then up to 29 letters, digits or hyphens"
+
+  fn read(text: Str) -> Name? { Name.of(text) }
+}
+
+pub fn Name.of(text: Str) -> Name? {
+  word = text.lower_ascii()
+  is_valid =
+    1 <= word.size <= 30 and word[0].is_letter() and word.bytes.all(c => name_characters.has(c))
+  if is_valid { Name { word } } else { none }
+}
+
+// The name that a game is saved under if you don't choose one.
+pub fn Name.for_seed(seed: Int) -> Name { Name { word: "jam-{seed}" } }
+
+pub fn Name.file(self) -> Text { "{@word}.chronicle" }
+
+pub type NotSaved = another_chronicle | could_not_write
+
+// `seen` has each file as this game last read or wrote it, including those of its earlier names.
+pub type Scribes { pub readonly name: Name? = none, seen: Map<Name, List<u8>> = Map() }
+
+pub fn Scribes.new() -> Scribes { Scribes {} }
+
+// Reads a saved game's file, and takes its name.
+pub fn Scribes.open(edit self, name: Name) -> List<u8> {
+  contents = io.read("./{name.file()}")
+  @seen[name] = contents
+  @name = name
+  contents
+}
+
+// Writes the file whole and takes its name, or else fails with NotSaved.
+pub fn Scribes.save(edit self, name: Name, contents: [u8]) {
+  path: Path = "./{name.file()}"
+  found = file_changes.snapshot(path) catch _ { fail NotSaved.could_not_write }
+  if found.bytes is some(bytes) and @seen.get(name) != bytes { fail NotSaved.another_chronicle }
+
+  found.replace_if_unchanged(path, contents) catch e {
+    if e.reason is :changed { fail NotSaved.another_chronicle }
+
+    // A write can fail after the new file is in place. The next one mustn't take it for a
+    // stranger's.
+    left = io.read(path) catch _ { fail NotSaved.could_not_write }
+    if left == contents { @seen[name] = left }
+    fail NotSaved.could_not_write
+  }
+
+  @seen[name] = contents
+  @name = name
+}
