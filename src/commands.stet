@@ -1,6 +1,7 @@
 // Reads a line of commands.
 import ./grid { Heading, Tile }
 import ./journey { Move }
+import ./scribes { Name }
 import ./titles
 
 // `offer_nearby` is an offer that names nobody. Who has a name or a seat depends on the court that
@@ -12,6 +13,8 @@ pub type Command =
   | offer_by_seat(Tile)
   | undo(Int)
   | restart
+  | save
+  | save_as(Name?)  // It's none if the name is missing or bad.
   | look
   | hint
   | help
@@ -44,7 +47,7 @@ pub fn parse(line: Str) -> List<Command> {
 fn parse_clause(clause: Str) -> List<Command> {
   var words = Deque<Text>()
   for word in clause.split_in(blanks) {
-    if word == "date" and words.last() == "a" { _ = words.pop_back() }  // That wasn't camel A.
+    if word == "date" and ends_with_article(words) { _ = words.pop_back() }  // That wasn't camel A.
     if not word.is_empty() { words.push_back(word) }
   }
 
@@ -53,6 +56,8 @@ fn parse_clause(clause: Str) -> List<Command> {
     if padding.has(word) { continue }
     if word is "offer" | "o" {
       commands.push(take_offer(edit words))
+    } else if word == "save" {
+      commands.push(take_save(edit words))
     } else if word is "undo" | "u" {
       count = words.first()?.to_int()
       if count is not none { _ = words.pop_front() }
@@ -68,6 +73,20 @@ fn parse_clause(clause: Str) -> List<Command> {
   }
 
   commands
+}
+
+// After "as", even "a" is a saved game's name.
+fn ends_with_article(words: Deque<Text>) -> Bool {
+  words.last() == "a"
+    and not (words.get(words.size - 3) == "save" and words.get(words.size - 2) == "as")
+}
+
+// Takes "as" and the word after it, whatever that is, if they follow "save".
+fn take_save(edit words: Deque<Text>) -> Command {
+  if words.first() != "as" { return :save }
+  _ = words.pop_front()
+  word = words.pop_front() else return :save_as(none)
+  :save_as(Name.of(word))
 }
 
 // Takes the words after "offer" that say who gets the date, if there are any. It doesn't look past

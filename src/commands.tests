@@ -24,7 +24,7 @@ test "the command that follows an offer isn't taken for a camel" {
 test "two commands that are set apart mean just what they would on two lines" {
   samples = [
     "n", "e", "sw", "c4", "to c4", "g", "r", "l", "h", "?", "q", "u", "undo 2", "o", "offer a",
-    "offer a date", "offer barley", "offer her", "date",
+    "offer a date", "offer barley", "offer her", "date", "save", "save as tea", "save as a",
   ]
   for first in samples {
     for second in samples {
@@ -38,6 +38,19 @@ test "two commands that are set apart mean just what they would on two lines" {
 
 test "undo may have a count" {
   expect parse("u undo 12 look") == [Command.undo(1), Command.undo(12), Command.look]
+}
+
+test "the word after save as is always the name" {
+  word = each("Tea", "quit", "save", "as", "then", "date", "a", "c4", "nne")
+  expect Name.of(word) is not none
+  expect parse("save as {word} date quit") == [Command.save_as(Name.of(word)), Command.quit]
+}
+
+test "a save may have no name, or a bad one" {
+  expect parse("save quit") == [Command.save, Command.quit]
+  expect parse(each("save as ../tea n", "save as, n"))
+    == [Command.save_as(none), Command.move(:step(:north))]
+  expect parse("save tea") fails UnknownWord { word: "tea" }
 }
 
 test "one unknown word spoils the line" {

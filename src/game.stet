@@ -10,14 +10,18 @@ import ./history { History }
 import ./journey { Journey, Move }
 import ./mosaic { Paint }
 import ./narrator
+import ./scribes { Name, Scribes }
+import ./scroll
 import ./titles
 
 const page_width = 79.0
 
 pub type Game {
+  seed: Int,
   history: History,
   paint: Paint,
   herald: Herald,
+  scribes: Scribes,
   pub readonly has_quit: Bool = false,
 }
   // No command changes the jam.
@@ -41,7 +45,13 @@ fn Reply.say(edit self, text: Str) {
 pub fn Game.new(start: Journey, seed: Int, paint: Paint) -> Game {
   proved require start.is_at_start()
 
-  Game { history: History.new(start), paint, herald: Herald.new(seed) }
+  Game {
+    seed,
+    history: History.new(start),
+    paint,
+    herald: Herald.new(seed),
+    scribes: Scribes.new(),
+  }
 }
 
 // The court's name and map, and the state of your pocket.
@@ -85,6 +95,8 @@ fn Game.obey(edit self, command: Command, edit reply: Reply) -> Bool {
       reply.dust.clear()
       reply.needs_map = true
     }
+    :save => return @save(@scribes.name else Name.for_seed(@seed), edit reply)
+    :save_as(name) => return @save(name, edit reply)
     :look => reply.needs_map = true
     :hint => reply.say(narrator.whisper(hints.advise(@history)))
     :help => for line in "\n{narrator.help}".lines() { reply.lines.push(line) }
@@ -189,5 +201,26 @@ fn Game.undo(edit self, count: Int, edit reply: Reply) -> Bool {
   reply.say("By decree, {count.with_noun("move is", "moves are")} struck from the chronicles.")
   reply.dust.clear()
   reply.needs_map = true
+  true
+}
+
+fn Game.save(edit self, wanted: Name?, edit reply: Reply) -> Bool {
+  name = wanted else {
+    reply.say(narrator.bad_name)
+    return false
+  }
+
+  if not @write_file(name, edit reply) { return false }
+  reply.say(narrator.saved(name))
+  true
+}
+
+// Returns whether the file was written. It speaks only if it wasn't.
+fn Game.write_file(edit self, name: Name, edit reply: Reply) -> Bool {
+  @scribes.save(name, scroll.write(@seed, @history.deeds)) catch reason {
+    reply.say(narrator.not_saved(name, reason))
+    return false
+  }
+
   true
 }

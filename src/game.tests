@@ -1,4 +1,5 @@
 import random
+import system { FakeDisk }
 import ./fixtures {
   at, court_in_the_road, court_that_cuts_you_off, court_with, lorries, random_move, scattered_court,
   short_journey,
@@ -6,6 +7,8 @@ import ./fixtures {
 import ./grid { Heading }
 import ./journey { Stage }
 import ./titles
+
+with Fs, Disk, FileInfo, FileControl = FakeDisk.new()
 
 fn short_game() -> Game { Game.new(short_journey(), 1, :plain) }
 
@@ -199,6 +202,35 @@ test "each roll gets one proclamation, in order, with its queue, its distance an
   expect chains > 0 and endings_heard.all(count => count > 0)
 }
 
+fn file(name: Str) -> Text? { "{(try Fs.files.get("{name}.chronicle")).utf8_lossy()}" }
+
+test "a save is free, draws no map and can share a line" {
+  var game = short_game()
+  _ = game.respond("a7 offer")
+  before = copy game.history
+  expect Fs.files.is_empty()
+  expect game.respond("save") == ["", "Saved. To come back, run with --resume jam-1."]
+  expect game.history == before and file("jam-1") == "jam 1\na7\noffer A\n"
+
+  expect game.hear("undo save as Tea quit").contains("--resume tea.") and game.has_quit
+  expect file("tea") == "jam 1\na7\n" and file("jam-1") == "jam 1\na7\noffer A\n"
+}
+
+test "a refused save stops its line, and leaves the game's name as it was" {
+  var game = short_game()
+  _ = game.respond("save as mine")
+  Fs.files["tea.chronicle"] = copy "jam 1\n".bytes
+  Fs.denied = ["secret.chronicle"]
+  (name, refusal) = each(
+    ("tea", "Not saved: tea holds another chronicle. Try save as, with a new name."),
+    ("secret", "Not saved: the scribes could not write secret."),
+    ("4x", "A name is a letter, then up to 29 letters, digits or hyphens."),
+    ("", "A name is a letter, then up to 29 letters, digits or hyphens."),
+  )
+  expect game.respond("save as {name}, n") == ["", refusal] and game.history.past.is_empty()
+  expect game.hear("save").ends_with("--resume mine.")
+}
+
 table Word  | text: Str {
   north     | "n"
   south     | "sss"
@@ -215,6 +247,8 @@ table Word  | text: Str {
   restart   | "restart"
   help      | "help"
   hint      | "hint"
+  save      | "save"
+  save_as   | "save as tea"
 }
 
 test "every line gets an answer that fits the page, and all can be taken back" (

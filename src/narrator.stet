@@ -4,13 +4,14 @@ import ./court { Obstacle }
 import ./grid { Heading }
 import ./hints { Advice }
 import ./journey { Journey, Refusal }
+import ./scribes { Name, NotSaved }
 import ./titles
 import ./walking { walk_toward }
 
 pub const opening = [
   "You enter the greatest traffic jam in the desert on foot, with an empty fuel can and a pocket of dates. Three courts lie between you and the pump, where the eldest of all camels reclines and expects your last one.",
   "Every queue is held up by a seated camel. Stand two tiles from it, in a straight line, and offer a date. It will step toward you, and its queue will roll until something else stops it. That may well be another camel.",
-  "Type a tile such as c4 to walk there, then offer. Other words are gate, undo, hint, help and quit.",
+  "Type a tile such as c4 to walk there, then offer. Other words are gate, undo, hint, save, help and quit.",
 ]
 
 pub const help = """
@@ -19,6 +20,7 @@ pub const help = """
   gate         walk on to the next court   look      show the map again (l)
   undo         take back a move (u)        undo 5    take back five
   restart      start this court again      hint      ask the way (h)
+  save as tea  name the game and save it   save      use its name, or jam-SEED
   quit         leave (q)
   One line can hold several commands, as in: c4 offer gate
 
@@ -119,5 +121,16 @@ pub fn whisper(advice: Advice) -> Text {
     :play(moves) => "A tea seller murmurs: \"{commands.spell(moves)}\"."
     :undo(count) => "A tea seller counts your dates and sighs: \"undo {count}\"."
     :rest => "The tea seller has nothing more to teach you."
+  }
+}
+
+pub const bad_name = "A name is a letter, then up to 29 letters, digits or hyphens."
+
+pub fn saved(name: Name) -> Text { "Saved. To come back, run with --resume {name}." }
+
+pub fn not_saved(name: Name, reason: NotSaved) -> Text {
+  match reason {
+    :another_chronicle => "Not saved: {name} holds another chronicle. Try save as, with a new name."
+    :could_not_write => "Not saved: the scribes could not write {name}."
   }
 }

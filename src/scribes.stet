@@ -4,7 +4,8 @@ import io
 
 const name_characters = ascii_set_where(c => c is 'a'..='z' | '0'..='9' | '-')
 
-pub const name_rule = "A name is a letter, then up to 29 letters, digits or hyphens."
+// A friend may read a new file, unless the player's umask says otherwise.
+const ordinary_mode = 0o666
 
 pub type Name { word: Text }
 
@@ -51,7 +52,7 @@ pub fn Scribes.save(edit self, name: Name, contents: [u8]) {
   found = file_changes.snapshot(path) catch _ { fail NotSaved.could_not_write }
   if found.bytes is some(bytes) and @seen.get(name) != bytes { fail NotSaved.another_chronicle }
 
-  found.replace_if_unchanged(path, contents) catch e {
+  found.replace_if_unchanged(path, contents, mode: ordinary_mode) catch e {
     if e.reason is :changed { fail NotSaved.another_chronicle }
 
     // A write can fail after the new file is in place. The next one mustn't take it for a
