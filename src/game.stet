@@ -6,7 +6,7 @@ import ./commands { Command }
 import ./court { Lurch }
 import ./herald { Herald }
 import ./hints
-import ./history { History }
+import ./history { Deed, History }
 import ./journey { Journey, Move }
 import ./mosaic { Paint }
 import ./narrator
@@ -27,8 +27,14 @@ pub type Game {
   // No command changes the jam.
   claim every method { @history.now.stages == (old @history).now.stages }
 
-// The answer to one line, so far. `dust` is the lurches to show on the map.
-type Reply { lines: List<Text> = [], needs_map: Bool = false, dust: List<Lurch> = [] }
+// The answer to one line, so far. `dust` is the lurches to show on the map. If the game has a name,
+// `earlier_deeds` is its moves when the line began, or at the line's latest save.
+type Reply {
+  lines: List<Text> = [],
+  needs_map: Bool = false,
+  dust: List<Lurch> = [],
+  earlier_deeds: List<Deed> = [],
+}
 
 // The lines of a paragraph, after a blank one.
 pub fn paragraph(text: Str) -> List<Text> {
@@ -62,7 +68,8 @@ pub fn Game.view(self, dust: [Lurch] = []) -> List<Text> {
     + paragraph(narrator.status(journey))
 }
 
-// Carries out a line's commands, up to the first that's refused.
+// Carries out a line's commands, up to the first that's refused, and keeps a named game's file up
+// to date.
 pub fn Game.respond(edit self, line: Str) -> List<Text> {
   // No move gets past the herald.
   claim never uses History.make except [Game.make]
@@ -73,11 +80,17 @@ pub fn Game.respond(edit self, line: Str) -> List<Text> {
   }
 
   var reply = Reply { needs_map: wanted.is_empty() }
+  if @scribes.name is not none { reply.earlier_deeds = @history.deeds }
   for command in wanted {
     if not @obey(command, edit reply) { break }
   }
 
-  if reply.needs_map { reply.lines + @view(reply.dust) } else { reply.lines }
+  if reply.needs_map { reply.lines.append(@view(reply.dust)) }
+  if @scribes.name is some(name) and @history.deeds != reply.earlier_deeds {
+    _ = @write_file(name, edit reply)
+  }
+
+  reply.lines
 }
 
 // Returns whether to go on with the rest of the line.
@@ -211,6 +224,7 @@ fn Game.save(edit self, wanted: Name?, edit reply: Reply) -> Bool {
   }
 
   if not @write_file(name, edit reply) { return false }
+  reply.earlier_deeds = @history.deeds
   reply.say(narrator.saved(name))
   true
 }

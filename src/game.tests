@@ -231,6 +231,60 @@ test "a refused save stops its line, and leaves the game's name as it was" {
   expect game.hear("save").ends_with("--resume mine.")
 }
 
+test "once a game has a name, each line that changes its moves silently updates its file" {
+  var game = short_game(), unnamed = short_game()
+  _ = game.respond("save as tea")
+  for (line, moves) in [
+    ("a7 o gate", "a7\noffer A\ngate\n"),
+    ("undo 2", "a7\n"),
+    ("undo n w n", "north\n"),
+    ("restart quit", "north\nrestart\n"),
+  ] {
+    expect game.respond(line) == unnamed.respond(line)
+    expect file("tea") == "jam 1\n{moves}" and Fs.files.size == 1
+  }
+}
+
+test "a walk that traffic cut off is saved as it was asked for" {
+  var game = game_in_the_road()
+  expect game.hear("save a2").contains("cut you off") and file("jam-1") == "jam 1\na2\n"
+}
+
+test "a new name leaves the old file behind, and moves after a save on its line are kept" {
+  var game = short_game()
+  _ = game.respond("n save as tea n")
+  _ = game.respond("s save as coffee undo")
+  expect file("tea") == "jam 1\nnorth\nnorth\n" and file("coffee") == file("tea")
+  _ = game.respond("undo")
+  expect file("tea") == "jam 1\nnorth\nnorth\n" and file("coffee") == "jam 1\nnorth\n"
+}
+
+test "a failed update ends the reply, the moves stand, and the next change tries again" {
+  var game = short_game(), unnamed = short_game()
+  _ = game.respond("save as tea")
+  Fs.free_bytes = 0
+  expect game.respond("a7")
+    == unnamed.respond("a7") + ["", "Not saved: the scribes could not write tea."]
+  expect file("tea") == "jam 1\n"
+
+  // These change no moves.
+  line = each("", "look", "hint", "w", "n undo", "n dance")
+  expect game.respond(line) == unnamed.respond(line)
+
+  Fs.free_bytes = 1_000_000
+  expect game.respond("offer") == unnamed.respond("offer")
+  expect file("tea") == "jam 1\na7\noffer A\n"
+}
+
+test "an update leaves a file that someone else has changed" {
+  var game = short_game()
+  _ = game.respond("save as tea")
+  Fs.files["tea.chronicle"] = copy "jam 1\n\n".bytes
+  expect game.hear("n quit")
+    .ends_with("horn again.  Not saved: tea holds another chronicle. Try save as, with a new name.")
+  expect file("tea") == "jam 1\n\n"
+}
+
 table Word  | text: Str {
   north     | "n"
   south     | "sss"
@@ -262,4 +316,16 @@ test "every line gets an answer that fits the page, and all can be taken back" (
 
   _ = game.respond("undo {game.history.past.size}")
   expect game.view() == short_game().view()
+}
+
+test "after every line, a named game's file holds that very game" (lines: List<List<Word>>) {
+  var game = short_game()
+  for words in lines {
+    _ = game.respond(words.map(word => word.text).join(" "))
+    if game.scribes.name is some(name) {
+      expect scroll.read(Fs.files[name.file()]).replay(short_journey()) == game.history
+    } else {
+      expect Fs.files.is_empty()
+    }
+  }
 }

@@ -23,6 +23,7 @@ pub const help = """
   save as tea  name the game and save it   save      use its name, or jam-SEED
   quit         leave (q)
   One line can hold several commands, as in: c4 offer gate
+  After a save, each move is saved too. To come back, run with --resume tea.
 
    @  you        ∩B∩ camel B     [b][→][►] its queue, from tail to head
    »  the gate   ∩♛∩ Her Majesty  ≈  dust, where traffic has just rolled
