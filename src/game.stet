@@ -51,13 +51,11 @@ fn Reply.say(edit self, text: Str) {
 pub fn Game.new(start: Journey, seed: Int, paint: Paint) -> Game {
   proved require start.is_at_start()
 
-  Game {
-    seed,
-    history: History.new(start),
-    paint,
-    herald: Herald.new(seed),
-    scribes: Scribes.new(),
-  }
+  Game.resume(History.new(start), seed, paint, Scribes.new())
+}
+
+pub fn Game.resume(take history: History, seed: Int, paint: Paint, take scribes: Scribes) -> Game {
+  Game { seed, history, paint, herald: Herald.new(seed), scribes }
 }
 
 // The court's name and map, and the state of your pocket.

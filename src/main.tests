@@ -1,5 +1,5 @@
 // These tests run the real main on a simulated machine.
-import server/scenarios { run_command }
+import server/scenarios { read_file, run_command, write_file }
 
 fn with_game(scene: fn()) { scenarios.run(main, autostart: false, scene) }
 
@@ -41,5 +41,37 @@ test "jam 3 can be won, starting as README.md does" with scenarios {
       offer
       """)
     expect played.exit_code == 0 and played.stdout.contains("THE END")
+  })
+}
+
+test "both kinds of help explain saving" with scenarios {
+  with_game(() => {
+    for help in [run_command("--help").stdout, "{narrator.help}"] {
+      expect help.contains("save as") and help.contains("--resume")
+    }
+  })
+}
+
+test "a resume takes a good name, and no seed" with scenarios {
+  with_game(() => {
+    write_file("tea.chronicle", "jam 4\n")
+    for arguments in ["--resume tea 4", "--resume", "--resume=", "--resume ../tea", "--resume 4"] {
+      refused = run_command(arguments)
+      expect (arguments, refused.exit_code, refused.stdout) == (arguments, 2, "")
+    }
+
+    expect read_file("tea.chronicle") == "jam 4\n"
+  })
+}
+
+test "a file that's missing or unreadable is named, and nothing else is printed" with scenarios {
+  with_game(() => {
+    write_file("folder.chronicle/inside", "")
+    write_file("empty.chronicle", "")
+    for name in ["missing", "folder", "empty"] {
+      refused = run_command("--resume {name}")
+      expect refused.exit_code == 1 and refused.stdout == ""
+      expect refused.stderr.contains("{name}.chronicle")
+    }
   })
 }

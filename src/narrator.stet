@@ -125,6 +125,10 @@ pub fn whisper(advice: Advice) -> Text {
   }
 }
 
+pub fn taken_up(name: Name, moves: Int) -> Text {
+  "The chronicle {name} is taken up after {moves.with_noun("move", "moves")}."
+}
+
 pub const bad_name = "A name is a letter, then up to 29 letters, digits or hyphens."
 
 pub fn saved(name: Name) -> Text { "Saved. To come back, run with --resume {name}." }

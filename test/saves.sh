@@ -1,0 +1,45 @@
+#!/bin/sh
+# Saves and resumes jam 4 with the built game, $PROGRAM, in an empty folder.
+set -eu
+
+transcripts=$(dirname "$0")/transcripts
+
+# Takes a transcript's name, what to type, and the game's arguments.
+plays() {
+  expected=$transcripts/$1.txt typed=$2
+  shift 2
+  printf "$typed" | "$PROGRAM" "$@" > printed
+  diff "$expected" printed
+}
+
+holds() { printf "$2" | cmp - "$1.chronicle"; }
+
+# Takes a file's text, and the line that the error has to give.
+is_refused() {
+  printf "$1" > bad.chronicle
+  code=0
+  "$PROGRAM" --resume bad < /dev/null > printed 2> error || code=$?
+  [ $code = 1 ] && [ ! -s printed ] && grep -qF "bad.chronicle: line $2:" error ||
+    { echo "line $2 wasn't refused"; exit 1; }
+  holds bad "$1"
+}
+
+plays saved 'h2 offer\nsave as Tea\nk4 offer\nj4 offer F\nz9\nundo 2\n' 4
+holds tea 'jam 4\nh2\noffer E\nk4\noffer C\n'
+plays resumed 'hint\nundo 5\nundo 3\nsave quit\n' --resume tea
+plays one_move 'restart\n' --resume TEA --plain
+holds tea 'jam 4\nh2\nrestart\n'
+
+printf '%s\r\n' 'Jam 4' '' h2 'OFFER e' k4 'offer C' j4 'offer F' gate \
+  b1 'offer B' restart b1 'offer B' d4 'offer D' j2 'OFFER e' g4 'offer A' gate \
+  b6 'offer A' a6 'offer A' d4 'offer G' f7 'offer C' b2 'offer F' gate > won.chronicle
+printf 'offer majesty' >> won.chronicle
+plays won 'undo\noffer\nundo 22\nundo 3\nhint\n' --resume won
+holds won 'jam 4\nh2\noffer E\nk4\noffer C\nj4\noffer F\n'
+
+printf 'jam 4\nh2\n' > jam-4.chronicle
+plays not_saved 'save south\nsave as ../tea\nsave as\nsave as quit\nsave as jam-4\nsave\nundo\n' 4
+holds jam-4 'jam 4\nh2\n'
+
+is_refused 'jam 4\nh2\n\noffer majesty\nhint\n' 4
+is_refused 'jam 4\nh2\nundo\n' 3
