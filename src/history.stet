@@ -66,7 +66,9 @@ pub fn History.restart(edit self) {
     (old self).is_arrival(moves) and @now == (old self).after(moves)
   }
 
-  arrival = copy (@past.first_where(journey => journey.stage == @now.stage) else @now)
+  // A saved game may have any number of moves before this court, and of restarts in it.
+  earlier_moves = @past.partition_point(journey => journey.stage < @now.stage)
+  arrival = copy (@past.get(earlier_moves) else @now)
   @past.push(replace(edit @now, arrival))
   @deeds.push(:restart)
 }

@@ -43,3 +43,14 @@ holds jam-4 'jam 4\nh2\n'
 
 is_refused 'jam 4\nh2\n\noffer majesty\nhint\n' 4
 is_refused 'jam 4\nh2\nundo\n' 3
+
+# A very long game is resumed in good time, and can be taken back to its start.
+{
+  echo 'jam 4'
+  awk 'BEGIN { for (i = 0; i < 100000; i++) print "north\nsouth" }'
+  printf '%s\n' h2 'offer E' k4 'offer C' j4 'offer F' gate
+  awk 'BEGIN { for (i = 0; i < 100000; i++) print "restart" }'
+} > long.chronicle
+printf 'restart\nundo 300007\n' | timeout 60 "$PROGRAM" --resume long > printed
+grep -qF 'taken up after 300,007 moves' printed || { echo "the long game wasn't resumed"; exit 1; }
+holds long 'jam 4\nnorth\n'
