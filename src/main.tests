@@ -1,5 +1,9 @@
 // These tests run the real main on a simulated machine.
-import server/scenarios { read_file, run_command, write_file }
+import server/scenarios {
+  check_all_or_nothing, check_concurrent, read_file, run_command, write_file,
+}
+import ./fixtures { short_journey }
+import ./history { History }
 
 fn with_game(scene: fn()) { scenarios.run(main, autostart: false, scene) }
 
@@ -73,5 +77,44 @@ test "a file that's missing or unreadable is named, and nothing else is printed"
       expect refused.exit_code == 1 and refused.stdout == ""
       expect refused.stderr.contains("{name}.chronicle")
     }
+  })
+}
+
+// The tests below run a game hundreds of times, so this stands in for main, with a jam that's
+// already built. It resumes the game that's named, if any, plays a line, and fails if that isn't
+// saved.
+fn short_main() -> u8 {
+  reply = play_short_jam() catch _ { return io.report(2, "a read failed") }
+  if reply.any(line => line.contains("another chronicle")) { return io.report(1, "overtaken") }
+  if reply.any(line => line.starts_with("Not saved")) { io.report(1, "a write failed") } else { 0 }
+}
+
+fn play_short_jam() -> List<Text> {
+  var scribes = Scribes.new(), history = History.new(short_journey())
+  if Env.args() is [word] and Name.of(word) is some(name) {
+    history = scroll.read(scribes.open(name)).replay(short_journey())
+  }
+
+  var game = Game.resume(history, 1, :plain, scribes)
+  game.respond(io.read_stdin().utf8_lossy())
+}
+
+test "a kill, a power cut or a failing disk leaves the old file or the new one" with scenarios {
+  scenarios.run(short_main, autostart: false, () => {
+    write_file("tea.chronicle", "jam 1\nnorth\n")
+    check_all_or_nothing("tea", input: each("undo a7 offer", "save as coffee"))
+  })
+}
+
+test "of two games that take one name at once, just one gets it" with scenarios {
+  scenarios.run(short_main, autostart: false, () => {
+    check_concurrent("", "", first_input: "n save as tea", second_input: "s save as tea")
+  })
+}
+
+test "of two games that update one file at once, neither loses the other's move" with scenarios {
+  scenarios.run(short_main, autostart: false, () => {
+    write_file("tea.chronicle", "jam 1\n")
+    check_concurrent("tea", "tea", busy: ["overtaken"], first_input: "n", second_input: "s")
   })
 }
