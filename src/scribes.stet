@@ -40,6 +40,11 @@ pub fn Scribes.new() -> Scribes { Scribes {} }
 
 // Reads a saved game's file, and takes its name.
 pub fn Scribes.open(edit self, name: Name) -> List<u8> {
+  claim never uses files except [files.read]
+  claim if succeeds {
+    last io.read returned found and result == found and @seen.get(name) == found
+  }
+
   contents = io.read("./{name.file()}")
   @seen[name] = contents
   @name = name
@@ -48,6 +53,22 @@ pub fn Scribes.open(edit self, name: Name) -> List<u8> {
 
 // Writes the file whole and takes its name, or else fails with NotSaved.
 pub fn Scribes.save(edit self, name: Name, contents: [u8]) {
+  // It writes only if the file is missing, or as this game last saw it.
+  claim never uses files except [files.read, file_changes.Snapshot.replace_if_unchanged]
+  claim before file_changes.Snapshot.replace_if_unchanged(expected, _, written, _) {
+    written == contents and (expected.bytes is none or expected.bytes == (old @seen).get(name))
+  }
+
+  // It never takes bytes for its own that it didn't mean to write.
+  claim every other: Name {
+    @seen.get(other) == (old @seen).get(other) or (other == name and @seen.get(other) == contents)
+  }
+
+  claim if succeeds { @seen.get(name) == contents }
+
+  claim if succeeds { file_changes.Snapshot.replace_if_unchanged returned _ }
+  claim @name == if succeeds { name } else { old @name }
+
   path: Path = "./{name.file()}"
   found = file_changes.snapshot(path) catch _ { fail NotSaved.could_not_write }
   if found.bytes is some(bytes) and @seen.get(name) != bytes { fail NotSaved.another_chronicle }
