@@ -10,7 +10,9 @@ pub type History {
   pub readonly past: List<Journey> = [],
   pub readonly deeds: List<Deed> = [],  // what you did in each of those journeys
 }
+  // Play leads from the start to here, by just these deeds.
   claim @deeds.size == @past.size
+  claim every moves in 0..@deeds.size { @is_played(moves) }
   // It's all one jam, and you never go back to an earlier court, except by undo.
   claim every journey in @past {
     journey.stages == @now.stages and journey.stage <= @now.stage
@@ -25,11 +27,36 @@ pub type History {
   }
 
 // The journey as it was after this many moves.
-spec fn History.after(self, moves: Int) -> Journey { @past.get(moves) else @now }
+pub spec fn History.after(self, moves: Int) -> Journey { @past.get(moves) else @now }
 
 // Whether you had just come into a court after this many moves.
 spec fn History.is_arrival(self, moves: Int) -> Bool {
   moves == 0 or @after(moves - 1).stage != @after(moves).stage
+}
+
+// Whether the rules allow the deed that came after this many moves, and it led to the next journey.
+spec fn History.is_played(self, moves: Int) -> Bool {
+  match @deeds.get(moves) {
+    some(:move(move)) => outcome(@after(moves), move) == @after(moves + 1)
+    some(:restart) => any arrival in 0..=moves {
+      @is_arrival(arrival)
+        and @after(arrival).stage == @after(moves).stage
+        and @after(arrival) == @after(moves + 1)
+    }
+    none => false
+  }
+}
+
+// Whether the other game has the same start, and begins with all of this one's deeds.
+pub spec fn History.leads_to(self, other: History) -> Bool {
+  @after(0) == other.after(0) and @deeds.is_prefix_of(other.deeds)
+}
+
+// Where a move leads, or none if the rules refuse it.
+spec fn outcome(before: Journey, move: Move) -> Journey? {
+  var after = before
+  _ = after.make(move) catch _ { return none }
+  after
 }
 
 pub fn History.new(take start: Journey) -> History {
@@ -47,6 +74,7 @@ pub fn History.make(edit self, move: Move) -> List<Lurch> {
   // It only refuses what the journey does, so what's proved to be allowed there is allowed here.
   claim before Journey.make(journey, made) { journey == old @now and made == move }
   claim if fails { Journey.make failed _ }
+  claim succeeds == (outcome(old @now, move) is not none)
 
   before = copy @now
   lurches = @now.make(move)
@@ -71,6 +99,31 @@ pub fn History.restart(edit self) {
   arrival = copy (@past.get(earlier_moves) else @now)
   @past.push(replace(edit @now, arrival))
   @deeds.push(:restart)
+}
+
+// Does a deed of either kind, and fails as `make` does.
+pub fn History.perform(edit self, deed: Deed) {
+  claim if succeeds {
+    @after(0) == (old self).after(0) and @deeds == old @deeds + [deed]
+  }
+
+  // What one game did next, another that has gone the same way can do too.
+  claim every other: History {
+    if (old self).leads_to(other) and other.deeds.get((old @deeds).size) == deed { succeeds }
+  }
+
+  prove every other: History {
+    if @leads_to(other) and other.deeds.get(@deeds.size) == deed {
+      @now == other.after(@deeds.size) and other.is_played(@deeds.size)
+    }
+  } by {
+    agree_until(self, other, @deeds.size)
+  }
+
+  match deed {
+    :move(move) => _ = @make(move)
+    :restart => @restart()
+  }
 }
 
 // Takes back the last `count` moves. Returns false, and does nothing, if there aren't that many.
@@ -98,4 +151,25 @@ pub fn any_move_can_be_taken_back(history: History, move: Move) -> Bool {
   var after = copy history
   _ = after.make(move) catch _ { return after == history }
   after.undo(1) and after == history
+}
+
+// The start and the deeds decide a whole game, so they're all that a save needs to hold.
+pub proof fn deeds_decide(a: History, b: History) {
+  require a.after(0) == b.after(0) and a.deeds == b.deeds
+  claim a == b
+
+  agree_until(a, b, a.deeds.size)
+  prove every i in 0..a.past.size { a.past[i] == a.after(i) and b.past[i] == b.after(i) }
+}
+
+proof fn agree_until(a: History, b: History, moves: Int) {
+  require a.after(0) == b.after(0) and 0 <= moves <= min(a.deeds.size, b.deeds.size)
+  require every i in 0..moves { a.deeds[i] == b.deeds[i] }
+  decreases moves
+  claim every i in 0..=moves { a.after(i) == b.after(i) }
+
+  if moves > 0 {
+    agree_until(a, b, moves - 1)
+    prove a.is_played(moves - 1) and b.is_played(moves - 1)
+  }
 }

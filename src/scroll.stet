@@ -1,7 +1,7 @@
 // The text of a saved game, which the player knows as a chronicle. It holds only a seed and moves,
 // which are played again by the rules, so no edit to it can make up a position.
 import ./commands
-import ./history { Deed, History }
+import ./history { Deed, History, deeds_decide }
 import ./journey { Journey }
 
 // A line that isn't blank. It has no deed if it's some other kind of line.
@@ -69,18 +69,39 @@ pub fn read(contents: [u8]) -> Scroll {
   Scroll { seed, entries }
 }
 
+spec fn Scroll.lists(self, deeds: [Deed]) -> Bool {
+  @entries.size == deeds.size and every i, deed in deeds { @entries[i].deed == deed }
+}
+
 // Plays the moves from the start of their jam, or fails with the first BadLine.
 pub fn Scroll.replay(self, start: Journey) -> History {
   proved require start.is_at_start()
 
+  // Every line is played, in order, from the start.
+  claim if succeeds { result.after(0) == start and @lists(result.deeds) }
+
+  // If these are the moves of a game that was played, you get that very game back.
+  claim every left: History {
+    if left.after(0) == start and @lists(left.deeds) { succeeds and result == left }
+  }
+
   var history = History.new(start)
-  for entry in @entries {
+  for done, entry in @entries {
+    invariant history.after(0) == start and history.deeds.size == done
+    invariant every i in 0..done { @entries[i].deed == history.deeds[i] }
+    invariant every left: History {
+      if left.after(0) == start and @lists(left.deeds) { history.leads_to(left) }
+    }
+
     number = entry.line_number
     deed = entry.deed else fail BadLine { number, flaw: :not_a_move }
-    match deed {
-      :move(move) => _ = history.make(move) catch _ { fail BadLine { number, flaw: :refused_move } }
-      :restart => history.restart()
-    }
+    history.perform(deed) catch _ { fail BadLine { number, flaw: :refused_move } }
+  }
+
+  prove every left: History {
+    if left.after(0) == start and @lists(left.deeds) { history == left }
+  } by {
+    deeds_decide(history, left)
   }
 
   history
