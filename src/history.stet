@@ -159,7 +159,6 @@ pub proof fn deeds_decide(a: History, b: History) {
   claim a == b
 
   agree_until(a, b, a.deeds.size)
-  prove every i in 0..a.past.size { a.past[i] == a.after(i) and b.past[i] == b.after(i) }
 }
 
 proof fn agree_until(a: History, b: History, moves: Int) {

@@ -88,7 +88,6 @@ pub fn Scroll.replay(self, start: Journey) -> History {
   var history = History.new(start)
   for done, entry in @entries {
     invariant history.after(0) == start and history.deeds.size == done
-    invariant every i in 0..done { @entries[i].deed == history.deeds[i] }
     invariant every left: History {
       if left.after(0) == start and @lists(left.deeds) { history.leads_to(left) }
     }
