@@ -19,8 +19,9 @@ date for the eldest camel, who reclines before the pump.
 ## Playing
 
     stet build
-    tmp/main      # a new jam
-    tmp/main 3    # jam 3. Try `offer`, then `h7 offer`, then `undo 2`
+    tmp/main                 # a new jam
+    tmp/main 3               # jam 3. Try `offer`, then `h7 offer`, then `undo 2`
+    tmp/main --resume tea    # the game that was saved as tea
 
 It needs a UTF-8 terminal of 80 columns, and takes a second or so to build a jam, or now and then
 several. The map is coloured on a terminal, unless NO_COLOR is set. `--colour` and `--plain` override that.
@@ -34,9 +35,24 @@ several. The map is coloured on a terminal, unless NO_COLOR is set. `--colour` a
 | `gate` | walk on to the next court, or up to Her Majesty |
 | `undo`, `undo 5`, `restart` | take back moves, or start this court again |
 | `hint` | hear what to do next, or how far to go back |
+| `save as tea`, `save` | save the game under that name, or under its own, which is jam-SEED if it has none |
 | `look`, `help`, `quit` | see the map, see its key, or leave |
 
 One line can hold several commands.
+
+## Saved games
+
+`save as tea` writes tea.chronicle in the current folder, and from then on the file follows your
+moves. It's a short text, of the seed and the moves, which you can pass to a friend. A game won't
+write over a file that another game has made or changed. It says so, and you can save under a new name.
+
+Two games on one machine take turns, even if they save at the same instant. There are limits:
+- Files are told apart by their contents alone. If another game leaves exactly the bytes that this one
+  last read or wrote, or has just failed to write, this one takes the file for its own.
+- An editor, or a game on another machine that shares the folder, may not take its turn. What it
+  writes in the instant before a save may be lost.
+- A chronicle can't be a symbolic link to some other place.
+- A game that's killed as it saves may leave a hidden file in the folder, which does no harm.
 
 ## What's proved, and what isn't
 
@@ -67,10 +83,21 @@ Proved of every jam that's built:
   that you can afford.
 - Building a court, solving it and working out a hint never panic.
 
+Proved of saved games:
+- Whatever a file holds, a resumed game is one that its moves lead to by the rules, in order, from the
+  start of a jam.
+- Playing a game's standing moves again from its start always succeeds, and gives the same courts,
+  pocket and moves to take back. Writing the seed and moves as text, and reading them, are only tested.
+- A save asks to replace a file only if it's missing, or holds what this game remembers reading or
+  writing under that name. A save that fails leaves the game's name as it was.
+
 Only tested:
 - That those three searches finish, and soon, and that putting the three courts together doesn't panic.
 - That a seed repeats its jam, that the courts take 3, 4 and 5 dates, and that the builder works in a
   camel that halts another's traffic. slow/many_seeds.sh wins 300 jams.
 - That a hint sends you back no farther than it must, and that one hint after another leads to the pump.
 - Reading commands, and turning them into moves and undos, including which camel an offer means.
+- That a named game's file follows each line, and that the first bad line of a file is the one reported.
+- That a kill, a power cut or a failing disk leaves the old file or the new one, and that two games
+  that save at once take turns. Both are tried on a simulated machine.
 - The map, the advice on where to stand, and all of the wording.
