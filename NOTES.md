@@ -1,10 +1,8 @@
 # Notes
 
 ## Open questions about the spec
-- Does a line such as `n undo`, which ends with the moves that it began with, change them? Decided:
-  no, so it writes nothing.
-- May a chronicle have stray spaces, or numbers such as `c04` and `jam +4`? Decided: no, they're
-  another kind of line. But a line of nothing but spaces is blank, and blank lines may come first.
+- Does `rename` remove an old file that another game or an editor has changed since this game last read
+  or wrote it? Decided: no, by rule 12. The new name stands, and the old chronicle is "still there".
 
 ## Rules that must always hold
 1. Every jam can be solved, with exactly one date left for Her Majesty. No play leaves more.
@@ -23,6 +21,8 @@
 11. No file, however edited, gives a position that play couldn't reach.
 12. A save never destroys another game's, and being killed or failing to write leaves the old file or
     the new one, whole.
+13. Renaming changes nothing in the courts or my pocket.
+14. A refused rename removes nothing, and the game keeps its name.
 
 ## Other rules
 - A camel takes a date from two tiles away in a row or a column, with the tile between free. Her
@@ -56,18 +56,32 @@
   The word after `save as` is always the name, even if it's `quit`, but a comma or a semicolon ends it.
 - Saving is free, isn't a move and draws no map. It writes the moves made up to that point in its line.
 - Once a game has a name, each line that changes its moves silently updates its file, before the reply
-  is printed. A game without a name writes nothing.
-- A new name leaves the old file as it was last written, without the earlier moves of the same line.
+  is printed. A game without a name writes nothing, and nor does a line such as `n undo`, which ends
+  with the moves that it began with.
+- `save as` leaves the old file as it was last written, without the earlier moves of the same line.
 - A game writes only where there's no file, or where the file is, byte for byte, as this game last read
-  or wrote it. That includes the files of its earlier names.
+  or wrote it. That includes the files of its earlier names, but not a name that `rename` has freed:
+  a file that appears there is another game's, whatever it holds.
 - A refused `save` stops its line, and leaves the game's name as it was. A failed update is reported at
   the very end of the reply, even after a refused `save`. The moves stand, and the next change tries again.
 - The file is the line `jam SEED`, and then a line for each move that stands, oldest first: `c4`, `north`
   (and the other three), `gate`, `offer B`, `offer majesty` or `restart`. A walk that traffic cut off is
   written as it was asked for. Reading also allows either case, blank lines, CRLF and no final newline.
+  A line of nothing but spaces is blank, and blank lines may come first. Other stray spaces, and numbers
+  such as `c04` and `jam +4`, aren't allowed.
 - `--resume` says how many moves were made in place of the opening, and shows the map. Old rolls aren't
   proclaimed again, and the herald's later phrases may differ. A won or hopeless game resumes too, and
   there's no limit on moves.
 - A file that's missing or unreadable, or has any other line or a move that the rules refuse, prints
   nothing on standard output and exits with 1. The error names the file and its first such line, counting
   blank ones, or line 1 if all are blank. A bad name, or a SEED beside `--resume`, exits with 2.
+
+### Renaming
+- `rename NAME`, or `rename to NAME`, saves as `save as NAME` does, and then removes the file of the name
+  that the game had until then, and no other. Renaming a game to its own name just saves it. Either way
+  it answers "Renamed.", is free, isn't a move, draws no map and can share a line.
+- The name is read as it is after `save as`. `rename to` lacks one, so the name `to` takes `rename to to`.
+- It's refused for a missing or bad name, then if the game has no name, then wherever `save as` would say
+  "Not saved". A refusal stops the line.
+- An old file that's gone already is fine. If it can't be removed, the new name stands, the line goes on,
+  and a second paragraph says that the old chronicle is still there.
