@@ -1,4 +1,4 @@
-// Keeps one game's files in the current folder, and never writes over another game's.
+// Keeps one game's files in the current folder, and never replaces or removes another game's.
 import file_changes
 import io
 
@@ -85,4 +85,27 @@ pub fn Scribes.save(edit self, name: Name, contents: [u8]) {
 
   @seen[name] = contents
   @name = name
+}
+
+// Saves under the new name, or else fails with NotSaved, and then removes the old name's file.
+// Returns the old name if its file had to be left behind.
+pub fn Scribes.rename(edit self, name: Name, contents: [u8]) -> Name? {
+  former = copy @name
+  @save(name, contents)
+  if former is some(stale) and stale != name and not @remove(stale) { stale } else { none }
+}
+
+// Removes a file, if it's as this game last saw it. Returns whether the name is now free.
+fn Scribes.remove(edit self, name: Name) -> Bool {
+  path: Path = "./{name.file()}"
+  expected = file_changes.Snapshot { bytes: @seen.get(name) }
+  expected.remove_if_unchanged(path) catch _ {
+    // It may have been gone already, or have gone before the removal failed.
+    is_there = io.exists(path) catch _ { return false }
+    if is_there { return false }
+  }
+
+  // A later file of this name is another game's, even if it holds the same moves.
+  _ = @seen.swap_remove(name)
+  true
 }

@@ -1,3 +1,4 @@
+import file_details
 import system { FakeDisk }
 
 with Fs, Disk, FileInfo, FileControl = FakeDisk.new()
@@ -80,4 +81,85 @@ test "a write that failed gives no right to another game's file with the same mo
   Fs.free_bytes = 1_000_000
   second.save(called("tea"), "same")
   expect first.save(called("tea"), "more") fails NotSaved.another_chronicle
+}
+
+fn saved_as_tea() -> Scribes {
+  var scribes = Scribes.new()
+  scribes.save(called("tea"), "old")
+  scribes
+}
+
+test "a rename removes the file of the latest name, and no other" {
+  var scribes = saved_as_tea()
+  scribes.save(called("coffee"), "old")
+  expect scribes.rename(called("mint"), "new") is none and scribes.name == called("mint")
+  expect holds("tea.chronicle", "old") and holds("mint.chronicle", "new") and Fs.files.size == 2
+
+  expect scribes.rename(called("tea"), "newer") is none
+  expect holds("tea.chronicle", "newer") and Fs.files.size == 1
+}
+
+test "a rename to the game's own name just saves it" {
+  var scribes = saved_as_tea()
+  contents = each("old", "new")
+  expect scribes.rename(called("tea"), contents) is none and holds("tea.chronicle", contents)
+}
+
+test "a freed name is another game's to take, even with the same moves" {
+  var first = saved_as_tea()
+  is_gone_already = each(false, true)
+  if is_gone_already { io.remove("tea.chronicle") }
+  expect first.rename(called("mint"), "old") is none
+
+  _ = saved_as_tea()
+  expect first.save(called("tea"), "new") fails NotSaved.another_chronicle
+  expect first.rename(called("tea"), "new") fails NotSaved.another_chronicle
+  expect holds("tea.chronicle", "old") and holds("mint.chronicle", "old")
+}
+
+test "a rename leaves an old file that another game has changed" {
+  var first = saved_as_tea(), second = Scribes.new()
+  _ = second.open(called("tea"))
+  second.save(called("tea"), "theirs")
+  expect first.rename(called("mint"), "new") == called("tea") and first.name == called("mint")
+  expect holds("tea.chronicle", "theirs") and holds("mint.chronicle", "new")
+}
+
+test "a rename leaves a folder in the old file's place" {
+  var scribes = saved_as_tea()
+  io.remove("tea.chronicle")
+  io.make_folders("tea.chronicle")
+  expect scribes.rename(called("mint"), "new") == called("tea") and Fs.is_folder("tea.chronicle")
+}
+
+test "an old file that couldn't be removed is still this game's" {
+  var scribes = saved_as_tea()
+  Fs.denied = ["tea.chronicle"]
+  expect scribes.rename(called("mint"), "new") == called("tea")
+  Fs.denied = []
+  expect scribes.rename(called("tea"), "newer") is none
+  expect holds("tea.chronicle", "newer") and Fs.files.size == 1
+}
+
+test "a rename to a link is refused, so it can't remove the file that the link leads to" {
+  var scribes = saved_as_tea()
+  scribes.save(called("mint"), "old")
+  io.remove("tea.chronicle")
+  file_details.make_symlink("mint.chronicle", "tea.chronicle")
+  expect scribes.rename(called("tea"), "old") fails NotSaved.could_not_write
+  expect holds("mint.chronicle", "old")
+}
+
+test "wherever a rename fails, the game has a whole file, and is told truly what's left" {
+  var scribes = saved_as_tea()
+  change = each(0..20)
+  Fs.failing_changes = [change]
+  left = scribes.rename(called("mint"), "new") catch NotSaved.could_not_write {
+    expect scribes.name == called("tea") and holds("tea.chronicle", "old") and change < 19
+    return
+  }
+
+  expect scribes.name == called("mint") and holds("mint.chronicle", "new")
+  expect left == if Fs.files.has("tea.chronicle") { called("tea") } else { none }
+  if change == 19 { expect not Fs.failing_changes.is_empty() }  // So no change was left out.
 }
