@@ -47,13 +47,12 @@ pub fn parse(line: Str) -> List<Command> {
 fn parse_clause(clause: Str) -> List<Command> {
   var words = Deque<Text>()
   for word in clause.split_in(blanks) {
-    if word == "date" and ends_with_article(words) { _ = words.pop_back() }  // That wasn't camel A.
     if not word.is_empty() { words.push_back(word) }
   }
 
   var commands = List<Command>()
   while words.pop_front() is some(word) {
-    if padding.has(word) { continue }
+    if padding.has(word) or is_article(word, words.first()) { continue }
     if word is "offer" | "o" {
       commands.push(take_offer(edit words))
     } else if word == "save" {
@@ -75,11 +74,8 @@ fn parse_clause(clause: Str) -> List<Command> {
   commands
 }
 
-// After "as", even "a" is a saved game's name.
-fn ends_with_article(words: Deque<Text>) -> Bool {
-  words.last() == "a"
-    and not (words.get(words.size - 3) == "save" and words.get(words.size - 2) == "as")
-}
+// The "a" of "a date" isn't camel A.
+fn is_article(word: Str?, next: Str?) -> Bool { word == "a" and next == "date" }
 
 // Takes "as" and the word after it, whatever that is, if they follow "save".
 fn take_save(edit words: Deque<Text>) -> Command {
@@ -93,7 +89,10 @@ fn take_save(edit words: Deque<Text>) -> Command {
 // a word such as "then", which begins another command.
 fn take_offer(edit words: Deque<Text>) -> Command {
   var follows_to = false
-  while words.first() is some("the" | "date" | "to") { follows_to = words.pop_front() == "to" }
+  while words.first() is some("the" | "date" | "to") or is_article(words.first(), words.get(1)) {
+    follows_to = words.pop_front() == "to"
+  }
+
   if words.first() is some(word) and offer_to_camel(word, follows_to) is some(offer) {
     _ = words.pop_front()
     return offer

@@ -46,6 +46,12 @@ test "the word after save as is always the name" {
   expect parse("save as {word} date quit") == [Command.save_as(Name.of(word)), Command.quit]
 }
 
+test "a date is padding, even right after a name" {
+  word = each("tea", "a", "save", "rename")
+  expect parse("a date save as {word} {each("a date", "to a date")}")
+    == [Command.save_as(Name.of(word))]
+}
+
 test "a save may have no name, or a bad one" {
   expect parse("save quit") == [Command.save, Command.quit]
   expect parse(each("save as ../tea n", "save as, n"))
