@@ -36,6 +36,7 @@ several. The map is coloured on a terminal, unless NO_COLOR is set. `--colour` a
 | `undo`, `undo 5`, `restart` | take back moves, or start this court again |
 | `hint` | hear what to do next, or how far to go back |
 | `save as tea`, `save` | save the game under that name, or under its own, which is jam-SEED if it has none |
+| `rename mint`, `rename to mint` | save it under that name, and remove the file of its old one |
 | `look`, `help`, `quit` | see the map, see its key, or leave |
 
 One line can hold several commands.

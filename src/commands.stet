@@ -15,6 +15,7 @@ pub type Command =
   | restart
   | save
   | save_as(Name?)  // It's none if the name is missing or bad.
+  | rename(Name?)   // Likewise.
   | look
   | hint
   | help
@@ -57,6 +58,8 @@ fn parse_clause(clause: Str) -> List<Command> {
       commands.push(take_offer(edit words))
     } else if word == "save" {
       commands.push(take_save(edit words))
+    } else if word == "rename" {
+      commands.push(take_rename(edit words))
     } else if word is "undo" | "u" {
       count = words.first()?.to_int()
       if count is not none { _ = words.pop_front() }
@@ -77,13 +80,21 @@ fn parse_clause(clause: Str) -> List<Command> {
 // The "a" of "a date" isn't camel A.
 fn is_article(word: Str?, next: Str?) -> Bool { word == "a" and next == "date" }
 
-// Takes "as" and the word after it, whatever that is, if they follow "save".
+// Takes "as" and a name, if they follow "save".
 fn take_save(edit words: Deque<Text>) -> Command {
   if words.first() != "as" { return :save }
   _ = words.pop_front()
-  word = words.pop_front() else return :save_as(none)
-  :save_as(Name.of(word))
+  :save_as(take_name(edit words))
 }
+
+// Takes the name that follows "rename" or "rename to".
+fn take_rename(edit words: Deque<Text>) -> Command {
+  if words.first() == "to" { _ = words.pop_front() }
+  :rename(take_name(edit words))
+}
+
+// Takes the next word, whatever it is, as a saved game's name.
+fn take_name(edit words: Deque<Text>) -> Name? { Name.of(try words.pop_front()) }
 
 // Takes the words after "offer" that say who gets the date, if there are any. It doesn't look past
 // a word such as "then", which begins another command.

@@ -25,6 +25,7 @@ test "two commands that are set apart mean just what they would on two lines" {
   samples = [
     "n", "e", "sw", "c4", "to c4", "g", "r", "l", "h", "?", "q", "u", "undo 2", "o", "offer a",
     "offer a date", "offer barley", "offer her", "date", "save", "save as tea", "save as a",
+    "rename tea", "rename a", "rename to to",
   ]
   for first in samples {
     for second in samples {
@@ -57,6 +58,22 @@ test "a save may have no name, or a bad one" {
   expect parse(each("save as ../tea n", "save as, n"))
     == [Command.save_as(none), Command.move(:step(:north))]
   expect parse("save tea") fails UnknownWord { word: "tea" }
+}
+
+test "the word after rename, or rename to, is always the name" {
+  word = each("Tea", "quit", "rename", "save", "as", "the", "then", "date", "a", "c4", "nne")
+  expect Name.of(word) is not none
+  expect parse("{each("rename", "Rename To")} {word} date quit")
+    == [Command.rename(Name.of(word)), Command.quit]
+}
+
+test "the name to takes rename to to" {
+  expect parse("rename to to") == [Command.rename(Name.of("to"))]
+}
+
+test "a rename may have no name, or a bad one" {
+  expect parse("{each("rename", "rename to")}{each(",", ";", " ../tea")} n")
+    == [Command.rename(none), Command.move(:step(:north))]
 }
 
 test "one unknown word spoils the line" {

@@ -108,6 +108,7 @@ fn Game.obey(edit self, command: Command, edit reply: Reply) -> Bool {
     }
     :save => return @save(@scribes.name else Name.for_seed(@seed), edit reply)
     :save_as(name) => return @save(name, edit reply)
+    :rename(name) => return @rename(name, edit reply)
     :look => reply.needs_map = true
     :hint => reply.say(narrator.whisper(hints.advise(@history)))
     :help => for line in "\n{narrator.help}".lines() { reply.lines.push(line) }
@@ -224,6 +225,28 @@ fn Game.save(edit self, wanted: Name?, edit reply: Reply) -> Bool {
   if not @write_file(name, edit reply) { return false }
   reply.earlier_deeds = @history.deeds
   reply.say(narrator.saved(name))
+  true
+}
+
+fn Game.rename(edit self, wanted: Name?, edit reply: Reply) -> Bool {
+  name = wanted else {
+    reply.say(narrator.bad_name)
+    return false
+  }
+
+  if @scribes.name is none {
+    reply.say(narrator.no_name_yet)
+    return false
+  }
+
+  left_behind = @scribes.rename(name, scroll.write(@seed, @history.deeds)) catch reason {
+    reply.say(narrator.not_saved(name, reason))
+    return false
+  }
+
+  reply.earlier_deeds = @history.deeds
+  reply.say(narrator.renamed(name))
+  if left_behind is some(former) { reply.say(narrator.still_there(former)) }
   true
 }
 

@@ -11,7 +11,7 @@ import ./scroll { BadLine }
 
 // Cross the greatest traffic jam in the desert, by tempting camels with dates.
 // To keep a game, type save, or save as NAME. From then on, each move is saved to
-// NAME.chronicle in the current folder.
+// NAME.chronicle in the current folder. To change its name, type rename NAME.
 data Options {
   seed: Int?,     // the jam to play; without it, a new one is drawn
   resume: Name?,  // take up the game that was saved as NAME

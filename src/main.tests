@@ -48,10 +48,10 @@ test "jam 3 can be won, starting as README.md does" with scenarios {
   })
 }
 
-test "both kinds of help explain saving" with scenarios {
+test "both kinds of help explain saving and renaming" with scenarios {
   with_game(() => {
     for help in [run_command("--help").stdout, "{narrator.help}"] {
-      expect help.contains("save as") and help.contains("--resume")
+      expect help.contains("save as") and help.contains("--resume") and help.contains("rename")
     }
   })
 }

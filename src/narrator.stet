@@ -21,7 +21,7 @@ pub const help = """
   undo         take back a move (u)        undo 5    take back five
   restart      start this court again      hint      ask the way (h)
   save as tea  name the game and save it   save      use its name, or jam-SEED
-  quit         leave (q)
+  rename mint  change the save's name      quit      leave (q)
   One line can hold several commands, as in: c4 offer gate
   After a save, each move is saved too. To come back, run with --resume tea.
 
@@ -132,6 +132,12 @@ pub fn taken_up(name: Name, moves: Int) -> Text {
 pub const bad_name = "A name is a letter, then up to 29 letters, digits or hyphens."
 
 pub fn saved(name: Name) -> Text { "Saved. To come back, run with --resume {name}." }
+
+pub const no_name_yet = "This game has no name yet. Try save as."
+
+pub fn renamed(name: Name) -> Text { "Renamed. To come back, run with --resume {name}." }
+
+pub fn still_there(name: Name) -> Text { "The chronicle {name} is still there." }
 
 pub fn not_saved(name: Name, reason: NotSaved) -> Text {
   match reason {
