@@ -1,5 +1,5 @@
 #!/bin/sh
-# Saves and resumes jam 4 with the built game, $PROGRAM, in an empty folder.
+# Saves, resumes and renames jam 4 with the built game, $PROGRAM, in an empty folder.
 set -eu
 
 transcripts=$(dirname "$0")/transcripts
@@ -13,6 +13,8 @@ plays() {
 }
 
 holds() { printf "$2" | cmp - "$1.chronicle"; }
+
+leaves_only() { [ "$(echo *.chronicle)" = "$*" ] || { echo "found" *.chronicle; exit 1; }; }
 
 # Takes a file's text, and the line that the error has to give.
 is_refused() {
@@ -44,13 +46,37 @@ holds jam-4 'jam 4\nh2\n'
 is_refused 'jam 4\nh2\n\noffer majesty\nhint\n' 4
 is_refused 'jam 4\nh2\nundo\n' 3
 
-# A very long game is resumed in good time, and can be taken back to its start.
+rm ./*.chronicle
+plays renamed 'save\nh2 offer\nrename Tea\nk4\n' 4
+leaves_only tea.chronicle
+holds tea 'jam 4\nh2\noffer E\nk4\n'
+code=0
+"$PROGRAM" --resume jam-4 < /dev/null > printed 2> error || code=$?
+[ $code = 1 ] && [ ! -s printed ] && grep -qF jam-4.chronicle error ||
+  { echo "the old name wasn't refused"; exit 1; }
+plays renamed_often 'rename to mint\nrename tea\nundo rename quit quit\n' --resume tea
+leaves_only quit.chronicle
+plays resumed_as_quit 'save\nundo 2\n' --resume quit
+plays no_name_yet 'rename\nrename tea north\nundo\nsave\nsave as tea\nsave as mint\n' 4
+
+rm ./*.chronicle
+printf 'jam 4\nh2\n' > tea.chronicle
+printf 'jam 41\n' > mint.chronicle
+plays not_renamed 'rename mint offer\nrename ../mint\nrename to\nrename TEA\n' --resume tea
+holds tea 'jam 4\nh2\n'
+holds mint 'jam 41\n'
+plays kept_its_name 'undo 2\n' --resume tea
+
+# A very long game is resumed and renamed in good time, and can be taken back to its start.
 {
   echo 'jam 4'
   awk 'BEGIN { for (i = 0; i < 100000; i++) print "north\nsouth" }'
   printf '%s\n' h2 'offer E' k4 'offer C' j4 'offer F' gate
   awk 'BEGIN { for (i = 0; i < 100000; i++) print "restart" }'
 } > long.chronicle
-printf 'restart\nundo 300007\n' | timeout 60 "$PROGRAM" --resume long > printed
+printf 'restart\nrename longer\nrename long\nundo 300007\n' |
+  timeout 60 "$PROGRAM" --resume long > printed
 grep -qF 'taken up after 300,007 moves' printed || { echo "the long game wasn't resumed"; exit 1; }
 holds long 'jam 4\nnorth\n'
+grep -qF 'run with --resume longer.' printed || { echo "the long game wasn't renamed"; exit 1; }
+leaves_only long.chronicle mint.chronicle tea.chronicle
