@@ -2,6 +2,7 @@
 import server/scenarios {
   check_all_or_nothing, check_concurrent, read_file, run_command, write_file,
 }
+import tasks
 import ./fixtures { short_journey }
 import ./history { History }
 
@@ -116,5 +117,41 @@ test "of two games that update one file at once, neither loses the other's move"
   scenarios.run(short_main, autostart: false, () => {
     write_file("tea.chronicle", "jam 1\n")
     check_concurrent("tea", "tea", busy: ["overtaken"], first_input: "n", second_input: "s")
+  })
+}
+
+test "whatever fails during a rename, one name or both have the whole game" with scenarios {
+  scenarios.run(short_main, autostart: false, () => {
+    write_file("tea.chronicle", "jam 1\n")
+    renamed = simulate(() => run_command("tea", input: "rename mint"))
+    files = [read_file("tea.chronicle"), read_file("mint.chronicle")].filter_map(text => text)
+    expect not files.is_empty() and files.all(text => text == "jam 1\n")
+    if renamed.exit_code == 0 { expect read_file("mint.chronicle") is not none }
+  })
+}
+
+test "of two games that rename to one name at once, the loser keeps its file" with scenarios {
+  scenarios.run(short_main, autostart: false, () => {
+    write_file("tea.chronicle", "jam 1\nnorth\n")
+    write_file("coffee.chronicle", "jam 1\nsouth\n")
+    check_concurrent("tea", "coffee", first_input: "rename mint", second_input: "rename mint")
+  })
+}
+
+test "a rename never removes a move that another game is saving" with scenarios {
+  scenarios.run(short_main, autostart: false, () => {
+    write_file("tea.chronicle", "jam 1\n")
+    lines = ["rename mint", "n"]
+    played = simulate(only: [], () => tasks.map_index(2, i => run_command("tea", input: lines[i])))
+    expect played[0].exit_code == 0
+    tea = read_file("tea.chronicle")
+    mint = read_file("mint.chronicle")
+    if played[1].exit_code != 0 {
+      expect tea is none and mint == "jam 1\n"  // The other game found no file to resume.
+    } else if tea is none {
+      expect mint == "jam 1\nnorth\n"  // The move was saved before the renaming game began.
+    } else {
+      expect tea == "jam 1\nnorth\n" and mint == "jam 1\n"
+    }
   })
 }
