@@ -47,13 +47,17 @@ One line can hold several commands.
 moves. It's a short text, of the seed and the moves, which you can pass to a friend. A game won't
 write over a file that another game has made or changed. It says so, and you can save under a new name.
 
+`rename mint` saves as `save as mint` does, and then removes tea.chronicle, which frees that name. If
+the old file can't be removed, or another game has changed it, it stays, and you're told so.
+
 Two games on one machine take turns, even if they save at the same instant. There are limits:
 - Files are told apart by their contents alone. If another game leaves exactly the bytes that this one
   last read or wrote, or has just failed to write, this one takes the file for its own.
 - An editor, or a game on another machine that shares the folder, may not take its turn. What it
-  writes in the instant before a save may be lost.
+  writes in the instant before a save or a rename may be lost.
 - A chronicle can't be a symbolic link to some other place.
-- A game that's killed as it saves may leave a hidden file in the folder, which does no harm.
+- A game that's killed as it saves may leave a hidden file in the folder, which does no harm. One
+  that's killed as it renames may leave the files of both names.
 
 ## What's proved, and what isn't
 
@@ -91,6 +95,11 @@ Proved of saved games:
   pocket and moves to take back. Writing the seed and moves as text, and reading them, are only tested.
 - A save asks to replace a file only if it's missing, or holds what this game remembers reading or
   writing under that name. A save that fails leaves the game's name as it was.
+- Renaming changes nothing in the courts, your pocket or the moves to take back. A refused rename
+  removes nothing, and the game keeps its name.
+- A rename asks to remove only the game's old name, only once it has saved under a different one, and
+  only if the file holds what this game remembers. That the right file then goes, and that a rename
+  is refused just when it should be, are only tested.
 
 Only tested:
 - That those three searches finish, and soon, and that putting the three courts together doesn't panic.
@@ -100,5 +109,5 @@ Only tested:
 - Reading commands, and turning them into moves and undos, including which camel an offer means.
 - That a named game's file follows each line, and that the first bad line of a file is the one reported.
 - That a kill, a power cut or a failing disk leaves the old file or the new one, and that two games
-  that save at once take turns. Both are tried on a simulated machine.
+  that save or rename at once take turns. Both are tried on a simulated machine.
 - The map, the advice on where to stand, and all of the wording.

@@ -229,6 +229,14 @@ fn Game.save(edit self, wanted: Name?, edit reply: Reply) -> Bool {
 }
 
 fn Game.rename(edit self, wanted: Name?, edit reply: Reply) -> Bool {
+  // The courts, your pocket and the moves to take back stay as they were.
+  claim @history == old @history
+
+  // A refusal removes nothing, and the game keeps its name.
+  claim never uses files except [Scribes.rename]
+  claim result or Scribes.remove never called
+  claim @scribes.name == if result { wanted } else { (old @scribes).name }
+
   name = wanted else {
     reply.say(narrator.bad_name)
     return false

@@ -90,6 +90,19 @@ pub fn Scribes.save(edit self, name: Name, contents: [u8]) {
 // Saves under the new name, or else fails with NotSaved, and then removes the old name's file.
 // Returns the old name if its file had to be left behind.
 pub fn Scribes.rename(edit self, name: Name, contents: [u8]) -> Name? {
+  // It removes only the old name's file, as this game last saw it, and only once the new one is
+  // safe.
+  claim never uses files except [files.read, Scribes.save, Scribes.remove]
+  claim before Scribes.remove(scribes, removed) {
+    Scribes.save(_, name, contents) returned _
+      and removed == (old @name)
+      and removed != name
+      and scribes.seen.get(removed) == (old @seen).get(removed)
+  }
+
+  claim if fails { Scribes.remove never called }
+  claim @name == if succeeds { name } else { old @name }
+
   former = copy @name
   @save(name, contents)
   if former is some(stale) and stale != name and not @remove(stale) { stale } else { none }
@@ -97,6 +110,11 @@ pub fn Scribes.rename(edit self, name: Name, contents: [u8]) -> Name? {
 
 // Removes a file, if it's as this game last saw it. Returns whether the name is now free.
 fn Scribes.remove(edit self, name: Name) -> Bool {
+  claim never uses files except [files.read, file_changes.Snapshot.remove_if_unchanged]
+  claim before file_changes.Snapshot.remove_if_unchanged(expected, _) {
+    expected.bytes == (old @seen).get(name)
+  }
+
   path: Path = "./{name.file()}"
   expected = file_changes.Snapshot { bytes: @seen.get(name) }
   expected.remove_if_unchanged(path) catch _ {
