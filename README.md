@@ -65,17 +65,17 @@ Proved of every move, whether it's a step, a walk, `gate` or an offer:
 - No vehicle shares a tile with a camel, with you or with another vehicle, passes over any of them, or
   leaves the court.
 - Queues move only forward and whole, and each ends up with something right in front of it. After a
-  step or an offer, they roll in the order that NOTES.md gives.
-- A camel can be tempted exactly when you're two tiles away in a line, with a free tile between. It
-  then takes one step toward you. No camel moves otherwise.
+  step or an offer, they end up where rolling in the order that NOTES.md gives would put them.
+- While you have a date, a camel can be tempted exactly when you're two tiles away in a line, with a
+  free tile between. It then takes one step toward you. No camel moves otherwise.
 - An offer costs one date, other moves cost none, and a refused move changes nothing.
 - You get fuel exactly when you offer Her Majesty a date from beside her, in the last court.
-- The move comes to an end, and doesn't panic.
-- It can be taken back, which leaves the courts and your pocket just as they were. `restart` leaves
-  them as they were when you came into this court, and can be taken back too.
-- The herald is told of every roll, once and in order, with the right queue, distance and obstacle.
-  Each proclamation has a phrase for all three, and is added to the reply. The words of those phrases,
-  and wrapping and printing the reply, are only tested.
+- Working out the move never hangs or crashes. Describing it, drawing the map and saving it aren't
+  part of that proof.
+- The move can be taken back, which leaves the courts and your pocket just as they were. `restart`
+  leaves them as they were when you came into this court, and can be taken back too.
+- Every roll gets one proclamation, in order, made from a true record of its queue, its distance and
+  what stopped it. That the words you read match that record is only tested.
 
 Proved of every jam that's built:
 - It has three courts, each narrower and shorter than the last, and every queue starts right behind
@@ -86,28 +86,31 @@ Proved of every jam that's built:
 - A hint sends you back exactly when your dates can no longer pay for this court, the later ones and
   Her Majesty, and then to a point where they can. Otherwise, until you have fuel, it begins a way
   that you can afford.
-- Building a court, solving it and working out a hint never panic.
+- Building a court, solving it and working out a hint never crash.
 
 Proved of saved games:
-- Whatever a file holds, a resumed game is one that its moves lead to by the rules, in order, from the
-  start of a jam.
-- Playing a game's standing moves again from its start always succeeds, and gives the same courts,
-  pocket and moves to take back. Writing the seed and moves as text, and reading them, are only tested.
-- A save asks to replace a file only if it's missing, or holds what this game remembers reading or
-  writing under that name. A save that fails leaves the game's name as it was.
+- However a file is edited, a resumed game is one that play could reach from the start of a jam.
+- Playing a game's moves again from its start, without those that you took back, always gives the same
+  courts, pocket and moves to take back.
+- A save asks to write only where there's no file, or where the file holds what this game remembers
+  reading or writing under that name. A save that fails leaves the game's name as it was.
 - Renaming changes nothing in the courts, your pocket or the moves to take back. A refused rename
   removes nothing, and the game keeps its name.
-- A rename asks to remove only the game's old name, only once it has saved under a different one, and
-  only if the file holds what this game remembers. That the right file then goes, and that a rename
-  is refused just when it should be, are only tested.
+- A rename asks to remove the old file only after a save under a different name has succeeded, and
+  only if the file holds what this game remembers under the old name.
 
-Only tested:
-- That those three searches finish, and soon, and that putting the three courts together doesn't panic.
-- That a seed repeats its jam, that the courts take 3, 4 and 5 dates, and that the builder works in a
-  camel that halts another's traffic. slow/many_seeds.sh wins 300 jams.
+Those proofs don't say which file is written or removed, or that its text is your game. So it's only
+tested that the right file changes, and that `--resume` gives back the game that you saved.
+
+Also only tested:
+- That building a jam and working out a hint finish, and soon, and that putting the three courts
+  together doesn't crash.
+- That a seed repeats its jam, that the courts take 3, 4 and 5 dates, and that the later courts
+  use the trick of seating a camel where it halts another's traffic. slow/many_seeds.sh wins 300 jams.
 - That a hint sends you back no farther than it must, and that one hint after another leads to the pump.
 - Reading commands, and turning them into moves and undos, including which camel an offer means.
-- That a named game's file follows each line, and that the first bad line of a file is the one reported.
+- That a named game's file follows each line, that a save or a rename is refused just when it should
+  be, and that the first bad line of a file is the one reported.
 - That a kill, a power cut or a failing disk leaves the old file or the new one, and that two games
   that save or rename at once take turns. Both are tried on a simulated machine.
 - The map, the advice on where to stand, and all of the wording.
