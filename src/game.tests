@@ -361,6 +361,32 @@ test "if the old file can't be removed, the new name stands and the line goes on
   expect file("tea") == "jam 1\n" and file("mint") == "jam 1\nnorth\n"
 }
 
+const nothing_follows_quit: List<Text> = [
+  "",
+  "Nothing can follow quit. To keep the game, try save quit.",
+]
+
+test "a line with a command after quit does nothing at all" {
+  var game = short_game()
+  line = each("quit and save", "a7 save q, look", "help quit save", "quit quit", "q; save as")
+  expect game.respond(line) == nothing_follows_quit
+  expect not game.has_quit and game.history.past.is_empty() and Fs.files.is_empty()
+  expect game.hear("{line}, dance").contains("\"dance\"")
+}
+
+test "padding may follow quit, and a game's name is never a command" {
+  var game = short_game()
+  _ = game.respond(each("quit then,", "save as quit quit", "save as help rename quit quit"))
+  expect game.has_quit
+}
+
+test "help ends its line" {
+  var game = short_game(), expected = short_game()
+  expect game.respond("a7 {each("help", "?")} {each("quit", "undo", "save")}")
+    == expected.respond("a7 help")
+  expect not game.has_quit and game.history.past.size == 1 and Fs.files.is_empty()
+}
+
 table Word  | text: Str {
   north     | "n"
   south     | "sss"

@@ -1,5 +1,5 @@
 #!/bin/sh
-# Saves, resumes and renames jam 4 with the built game, $PROGRAM, in an empty folder.
+# Plays, saves, resumes and renames jam 4 with the built game, $PROGRAM, in an empty folder.
 set -eu
 
 transcripts=$(dirname "$0")/transcripts
@@ -66,6 +66,13 @@ plays not_renamed 'rename mint offer\nrename ../mint\nrename to\nrename TEA\n' -
 holds tea 'jam 4\nh2\n'
 holds mint 'jam 41\n'
 plays kept_its_name 'undo 2\n' --resume tea
+
+plays after_quit \
+  'h2 offer\nquit and save\nk4 q, look\nhelp quit save\nquit save dance\nsave and quit\n' 4
+plays after_help 'help quit\nhelp undo\nk4 ? offer\nhelp dance\nquit then\n' --resume jam-4
+plays kept_by_help 'help, restart\nhelp rename tea\nundo 4\nsave\n' --resume jam-4
+holds jam-4 'jam 4\nh2\noffer E\nk4\n'
+rm jam-4.chronicle
 
 # A very long game is resumed and renamed in good time, and can be taken back to its start.
 {
