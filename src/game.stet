@@ -72,6 +72,14 @@ pub fn Game.respond(edit self, line: Str) -> List<Text> {
   // No move gets past the herald.
   claim never uses History.make except [Game.make]
 
+  // The game only leaves once every command on the line has had its turn.
+  claim if @has_quit and not old @has_quit {
+    last commands.parse returned asked and Game.obey.calls.size == asked.size
+  }
+
+  // No command after help is carried out.
+  claim before Game.obey(_, _, _) { Game.obey(command: Command.help) never called }
+
   wanted = commands.parse(line) catch unknown {
     word = printf.replace_control_chars(unknown.word.first_bytes(30))
     return paragraph("Nobody here knows the word \"{word}\". Try help.")

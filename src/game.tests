@@ -409,12 +409,14 @@ table Word  | text: Str {
   rename_to | "rename to tea"
 }
 
+fn typed(words: [Word]) -> Text { words.map(word => word.text).join(" ") }
+
 test "every line gets an answer that fits the page, and all can be taken back" (
   lines: List<List<Word>>,
 ) {
   var game = short_game()
   for words in lines {
-    reply = game.respond(words.map(word => word.text).join(" "))
+    reply = game.respond(typed(words))
     expect reply.size > 0 and reply.all(line => line.char_count() < 80 and not line.contains("\n"))
   }
 
@@ -425,11 +427,27 @@ test "every line gets an answer that fits the page, and all can be taken back" (
 test "after every line, a named game's file holds that very game" (lines: List<List<Word>>) {
   var game = short_game()
   for words in lines {
-    _ = game.respond(words.map(word => word.text).join(" "))
+    _ = game.respond(typed(words))
     if game.scribes.name is some(name) {
       expect scroll.read(Fs.files[name.file()]).replay(short_journey()) == game.history
     } else {
       expect Fs.files.is_empty()
     }
   }
+}
+
+test "whatever follows quit spoils its line" (first: List<Word>, next: Word, rest: List<Word>) {
+  var game = short_game()
+  line = "{typed(first)}, {each("quit", "q,", "Quit and")} {next.text} {typed(rest)}"
+  expect game.respond(line) == nothing_follows_quit
+  expect not game.has_quit and game.history.past.is_empty() and Fs.files.is_empty()
+}
+
+test "whatever follows help makes no difference" (first: List<Word>, rest: List<Word>) {
+  var game = short_game(), expected = short_game()
+  reply = expected.respond("{typed(first)}, help")
+  files = copy Fs.files
+  Fs.files.clear()
+  expect game.respond("{typed(first)}, {each("help", "?,")} {typed(rest)}") == reply
+  expect game.history == expected.history and Fs.files == files
 }
