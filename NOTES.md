@@ -23,6 +23,8 @@
     the new one, whole.
 13. Renaming changes nothing in the courts or my pocket.
 14. A refused rename removes nothing, and the game keeps its name.
+15. The game never leaves with a command after `quit` ignored.
+16. No command after `help` on its line is carried out.
 
 ## Other rules
 - A camel takes a date from two tiles away in a row or a column, with the tile between free. Her
@@ -42,8 +44,10 @@
   search ever fell short, the court would be easier, and the pocket would be smaller to match.
 - Each step, walk, offer or restart is one move for undo. The game stays open after the victory, so
   that it can be taken back too.
-- A line with an unknown word does nothing. Otherwise it runs until a command is refused, or a walk is
-  cut off by traffic that you were holding up. An empty line shows the map.
+- A line with an unknown word does nothing. Nor does one in which any command follows `quit` or `q`, even
+  after `help`, and it answers "Nothing can follow quit". An unknown word is reported first.
+- Any other line runs until a command is refused, a walk is cut off by traffic that you were holding up,
+  or `help` or `?` has been shown. An empty line shows the map.
 - The map is drawn at most once for a line, at its end, and not after `quit` or the winning offer.
 - Beside Her Majesty, an offer that names nobody goes to her. One that names a camel goes to that camel
   or is refused, as it is for a name from another court.

@@ -39,7 +39,8 @@ several. The map is coloured on a terminal, unless NO_COLOR is set. `--colour` a
 | `rename mint`, `rename to mint` | save it under that name, and remove the file of its old one |
 | `look`, `help`, `quit` | see the map, see its key, or leave |
 
-One line can hold several commands.
+One line can hold several commands. `help` ends its line, and a line with a command after `quit` is
+refused whole, so to keep a game and leave, type `save quit`.
 
 ## Saved games
 
@@ -87,6 +88,10 @@ Proved of every jam that's built:
   Her Majesty, and then to a point where they can. Otherwise, until you have fuel, it begins a way
   that you can afford.
 - Building a court, solving it and working out a hint never crash.
+
+Proved of each line, once its words have been read as commands:
+- The game only quits after every command on the line has had its turn.
+- No command after `help` is carried out.
 
 Proved of saved games:
 - However a file is edited, a resumed game is one that play could reach from the start of a jam.

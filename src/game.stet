@@ -85,6 +85,10 @@ pub fn Game.respond(edit self, line: Str) -> List<Text> {
     return paragraph("Nobody here knows the word \"{word}\". Try help.")
   }
 
+  if wanted.find(:quit) is some(at) and at < wanted.size - 1 {
+    return paragraph(narrator.nothing_follows_quit)
+  }
+
   var reply = Reply { needs_map: wanted.is_empty() }
   if @scribes.name is not none { reply.earlier_deeds = @history.deeds }
   for command in wanted {
@@ -101,6 +105,9 @@ pub fn Game.respond(edit self, line: Str) -> List<Text> {
 
 // Returns whether to go on with the rest of the line.
 fn Game.obey(edit self, command: Command, edit reply: Reply) -> Bool {
+  claim @has_quit == (old @has_quit or command is :quit)
+  claim if command is :help | :quit { not result }
+
   match command {
     :move(move) => return @make(move, edit reply)
     :offer_nearby => return @offer_nearby(edit reply)
@@ -119,7 +126,10 @@ fn Game.obey(edit self, command: Command, edit reply: Reply) -> Bool {
     :rename(name) => return @rename(name, edit reply)
     :look => reply.needs_map = true
     :hint => reply.say(narrator.whisper(hints.advise(@history)))
-    :help => for line in "\n{narrator.help}".lines() { reply.lines.push(line) }
+    :help => {
+      for line in "\n{narrator.help}".lines() { reply.lines.push(line) }
+      return false
+    }
     :quit => {
       @has_quit = true
       reply.say("You take your leave. Behind you, someone tries the horn again.")

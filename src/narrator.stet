@@ -90,6 +90,8 @@ fn where_to_stand(journey: Journey, camel: Int) -> Text {
   "You could tempt it from {stands.join(" or ")}."
 }
 
+pub const nothing_follows_quit = "Nothing can follow quit. To keep the game, try save quit."
+
 pub const no_such_camel = "No such camel holds court here."
 
 pub fn explain(journey: Journey, refusal: Refusal) -> Text {
