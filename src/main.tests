@@ -1,6 +1,7 @@
 // These tests run the real main on a simulated machine.
 import server/scenarios {
-  check_all_or_nothing, check_concurrent, read_file, run_command, write_file,
+  becomes_true, check_all_or_nothing, check_concurrent, read_file, run_command, start_command,
+  write_file,
 }
 import tasks
 import ./fixtures { short_journey }
@@ -77,6 +78,41 @@ test "a file that's missing or unreadable is named, and nothing else is printed"
       refused = run_command("--resume {name}")
       expect refused.exit_code == 1 and refused.stdout == ""
       expect refused.stderr.contains("{name}.chronicle")
+    }
+  })
+}
+
+test "quit or the end of input tries a failed update once more" with scenarios {
+  set_time_limit(120s)
+  with_game(() => {
+    write_file("tea.chronicle", "jam 4\n")
+    player = start_command("--resume tea")
+    expect becomes_true(1s, () => player.stdout().contains("You are at a5"))
+    io.remove("tea.chronicle")
+    io.make_folders("tea.chronicle")
+    player.type_text("h2\n")
+    not_saved = "\nNot saved: the scribes could not write tea.\n"
+    expect becomes_true(1s, () => player.stdout().ends_with(not_saved))
+
+    var expected = player.stdout()
+    is_put_back = each(true, false)
+    if is_put_back {
+      io.remove("tea.chronicle")
+      write_file("tea.chronicle", "jam 4\n")
+    }
+
+    if each(true, false) {
+      player.type_text("quit\n")
+      expected.add("\nYou take your leave. Behind you, someone tries the horn again.\n")
+    } else {
+      player.close_input()
+    }
+
+    expect player.wait_for_exit(1s) == 0
+    if is_put_back {
+      expect player.stdout() == expected and read_file("tea.chronicle") == "jam 4\nh2\n"
+    } else {
+      expect player.stdout() == expected + not_saved
     }
   })
 }
