@@ -451,3 +451,31 @@ test "whatever follows help makes no difference" (first: List<Word>, rest: List<
   expect game.respond("{typed(first)}, {each("help", "?,")} {typed(rest)}") == reply
   expect game.history == expected.history and Fs.files == files
 }
+
+data Turn { is_disk_full: Bool, words: List<Word> }
+
+fn fill_disk(is_full: Bool) {
+  Fs.free_bytes = if is_full { 0 } else { 1_000_000 }
+}
+
+test "however its saves have fared, a named game leaves whole in its file, or says that it can't" (
+  turns: List<Turn>,
+) {
+  var game = short_game()
+  _ = game.respond("save")
+  for turn in turns {
+    fill_disk(turn.is_disk_full)
+    _ = game.respond(typed(turn.words))
+  }
+
+  is_disk_full = each(false, true)
+  fill_disk(is_disk_full)
+  reply = game.respond(each("quit", "restart quit"))
+  name = game.scribes.name else panic("it was saved")
+  is_whole = scroll.read(Fs.files[name.file()]).replay(short_journey()) == game.history
+  warnings = reply.count(line => line.starts_with("Not saved"))
+  if not is_disk_full { expect is_whole and warnings == 0 }
+  if not is_whole {
+    expect warnings == 1 and reply.last() == "Not saved: the scribes could not write {name}."
+  }
+}
