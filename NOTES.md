@@ -25,6 +25,7 @@
 14. A refused rename removes nothing, and the game keeps its name.
 15. The game never leaves with a command after `quit` ignored.
 16. No command after `help` on its line is carried out.
+17. A named game never leaves with a failed update, unless it tries again and reports any failure.
 
 ## Other rules
 - A camel takes a date from two tiles away in a row or a column, with the tile between free. Her
@@ -68,6 +69,10 @@
   a file that appears there is another game's, whatever it holds.
 - A refused `save` stops its line, and leaves the game's name as it was. A failed update is reported at
   the very end of the reply, even after a refused `save`. The moves stand, and the next change tries again.
+- If the latest update failed, and no save or rename has succeeded since, `quit` or the end of input tries
+  once more. That includes an update on the line that quits. Success is silent, and failure is reported
+  once, at the very end. Either way the exit code is 0. Input that can't be read gets the same last try,
+  and exits with 1. A refused `save` isn't an update, and isn't tried again.
 - The file is the line `jam SEED`, and then a line for each move that stands, oldest first: `c4`, `north`
   (and the other three), `gate`, `offer B`, `offer majesty` or `restart`. A walk that traffic cut off is
   written as it was asked for. Reading also allows either case, blank lines, CRLF and no final newline.

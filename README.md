@@ -47,6 +47,8 @@ refused whole, so to keep a game and leave, type `save quit`.
 `save as tea` writes tea.chronicle in the current folder, and from then on the file follows your
 moves. It's a short text, of the seed and the moves, which you can pass to a friend. A game won't
 write over a file that another game has made or changed. It says so, and you can save under a new name.
+If a move couldn't be saved, the game tries again at your next move, and once more when you quit or
+the input ends. It tells you if that fails too. Ctrl-C, a kill or closed output ends it with no last try.
 
 `rename mint` saves as `save as mint` does, and then removes tea.chronicle, which frees that name. If
 the old file can't be removed, or another game has changed it, it stays, and you're told so.
@@ -99,6 +101,8 @@ Proved of saved games:
   courts, pocket and moves to take back.
 - A save asks to write only where there's no file, or where the file holds what this game remembers
   reading or writing under that name. A save that fails leaves the game's name as it was.
+- Whether you quit or the input ends, a named game that remembers a failed update tries one more save,
+  and has something to say exactly if that fails. That it remembers just when it should is only tested.
 - Renaming changes nothing in the courts, your pocket or the moves to take back. A refused rename
   removes nothing, and the game keeps its name.
 - A rename asks to remove the old file only after a save under a different name has succeeded, and

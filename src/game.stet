@@ -22,6 +22,7 @@ pub type Game {
   paint: Paint,
   herald: Herald,
   scribes: Scribes,
+  has_failed_update: Bool = false,  // and nothing has been saved since
   pub readonly has_quit: Bool = false,
 }
   // No command changes the jam.
@@ -77,6 +78,11 @@ pub fn Game.respond(edit self, line: Str) -> List<Text> {
     last commands.parse returned asked and Game.obey.calls.size == asked.size
   }
 
+  // It leaves by way of the last try at a failed update, and whatever that says ends the reply.
+  claim if @has_quit and not old @has_quit {
+    last Game.leave returned words and result.ends_with(words)
+  }
+
   // No command after help is carried out.
   claim before Game.obey(_, _, _) { Game.obey(command: Command.help) never called }
 
@@ -96,11 +102,21 @@ pub fn Game.respond(edit self, line: Str) -> List<Text> {
   }
 
   if reply.needs_map { reply.lines.append(@view(reply.dust)) }
-  if @scribes.name is some(name) and @history.deeds != reply.earlier_deeds {
-    _ = @write_file(name, edit reply)
-  }
 
-  reply.lines
+  // If you're leaving, only the last try at an update is reported.
+  complaint = if @history.deeds != reply.earlier_deeds { @update_file() } else { [] }
+  reply.lines + if @has_quit { @leave() } else { complaint }
+}
+
+// Ends the game, and tries a failed update once more. It speaks only if that fails too.
+pub fn Game.leave(edit self) -> List<Text> {
+  claim @has_quit
+  claim Scribes.save.calls.size
+    == if old @has_failed_update and (old @scribes).name is not none { 1 } else { 0 }
+  claim result.is_empty() == Scribes.save never failed _
+
+  @has_quit = true
+  if @has_failed_update { @update_file() } else { [] }
 }
 
 // Returns whether to go on with the rest of the line.
@@ -240,7 +256,11 @@ fn Game.save(edit self, wanted: Name?, edit reply: Reply) -> Bool {
     return false
   }
 
-  if not @write_file(name, edit reply) { return false }
+  @write_file(name) catch reason {
+    reply.say(narrator.not_saved(name, reason))
+    return false
+  }
+
   reply.earlier_deeds = @history.deeds
   reply.say(narrator.saved(name))
   true
@@ -270,18 +290,26 @@ fn Game.rename(edit self, wanted: Name?, edit reply: Reply) -> Bool {
     return false
   }
 
+  @has_failed_update = false
   reply.earlier_deeds = @history.deeds
   reply.say(narrator.renamed(name))
   if left_behind is some(former) { reply.say(narrator.still_there(former)) }
   true
 }
 
-// Returns whether the file was written. It speaks only if it wasn't.
-fn Game.write_file(edit self, name: Name, edit reply: Reply) -> Bool {
-  @scribes.save(name, scroll.write(@seed, @history.deeds)) catch reason {
-    reply.say(narrator.not_saved(name, reason))
-    return false
+// Writes the game's file, if it has a name. It speaks only if that fails.
+fn Game.update_file(edit self) -> List<Text> {
+  name = @scribes.name else return []
+  @write_file(name) catch reason {
+    @has_failed_update = true
+    return paragraph(narrator.not_saved(name, reason))
   }
 
-  true
+  []
+}
+
+// Fails with NotSaved.
+fn Game.write_file(edit self, name: Name) {
+  @scribes.save(name, scroll.write(@seed, @history.deeds))
+  @has_failed_update = false
 }

@@ -285,6 +285,61 @@ test "an update leaves a file that someone else has changed" {
   expect file("tea") == "jam 1\n\n"
 }
 
+fn fill_disk(is_full: Bool) {
+  Fs.free_bytes = if is_full { 0 } else { 1_000_000 }
+}
+
+// Its update has failed, and the disk has room again.
+fn game_with_failed_update() -> Game {
+  var game = short_game()
+  _ = game.respond("save as tea")
+  fill_disk(true)
+  expect game.hear("a7").contains("Not saved")
+  fill_disk(false)
+  game
+}
+
+test "an update is still owed after a refusal, or a line that changes no moves" {
+  var game = game_with_failed_update()
+  Fs.denied = ["secret.chronicle"]
+  _ = game.respond(each("look", "n undo", "save as secret", "rename secret", "quit save"))
+  expect file("tea") == "jam 1\n"
+  expect game.leave().is_empty() and file("tea") == "jam 1\na7\n"
+}
+
+test "leaving writes nothing once an update, a save or a rename has succeeded" {
+  var game = game_with_failed_update()
+  _ = game.respond(each("offer", "save", "save as mint", "rename mint", "rename tea"))
+  Fs.files.clear()
+  expect not game.hear("quit").contains("Not saved") and Fs.files.is_empty()
+}
+
+test "a refused save isn't tried again on leaving" {
+  var game = short_game()
+  _ = game.respond(each("n", "n save"))
+  fill_disk(true)
+  expect game.hear("save").contains("Not saved")
+  fill_disk(false)
+  Fs.files.clear()
+  expect game.leave().is_empty() and Fs.files.is_empty()
+}
+
+test "an update that fails on the line that quits gets its second try too" {
+  var game = short_game(), unnamed = short_game()
+  _ = game.respond("save as tea")
+  Fs.failing_changes = [0]
+  expect game.respond("a7 quit") == unnamed.respond("a7 quit")
+  expect Fs.failing_changes.is_empty() and file("tea") == "jam 1\na7\n"
+}
+
+test "the last try doesn't write over another game's file" {
+  var game = game_with_failed_update()
+  Fs.files["tea.chronicle"] = copy "jam 2\n".bytes
+  expect game.leave()
+    == ["", "Not saved: tea holds another chronicle. Try save as, with a new name."]
+  expect file("tea") == "jam 2\n"
+}
+
 test "a rename is free, draws no map, and takes later moves to the new file" {
   var game = short_game()
   _ = game.respond("save a7 offer")
@@ -453,10 +508,6 @@ test "whatever follows help makes no difference" (first: List<Word>, rest: List<
 }
 
 data Turn { is_disk_full: Bool, words: List<Word> }
-
-fn fill_disk(is_full: Bool) {
-  Fs.free_bytes = if is_full { 0 } else { 1_000_000 }
-}
 
 test "however its saves have fared, a named game leaves whole in its file, or says that it can't" (
   turns: List<Turn>,

@@ -60,6 +60,9 @@ fn main() -> u8 {
   claim before Game.new(start, _, _) { start.is_fair() }
   claim before Game.resume(history, _, _, _) { history.now.is_fair() }
 
+  // However play ends, a failed update gets its last try.
+  claim Game.respond never called or Game.leave called
+
   options = cli.read<Options>("majesty") catch e { return cli.report(e) }
   paint = choose_paint(options)
   var game = if options.resume is some(name) {
@@ -78,9 +81,12 @@ fn main() -> u8 {
 
   var input = io.stdin()
   while not game.has_quit {
-    read_line = input.read_line() catch e { return io.report(1, "majesty: {e}") }
-    line = read_line else break
-    print_all(game.respond(line.utf8_lossy()))
+    read_line = input.read_line() catch e {
+      print_all(game.leave())
+      return io.report(1, "majesty: {e}")
+    }
+
+    print_all(if read_line is some(line) { game.respond(line.utf8_lossy()) } else { game.leave() })
   }
 
   0
