@@ -1,3 +1,4 @@
+import file_details
 import random
 import system { FakeDisk }
 import ./fixtures {
@@ -414,6 +415,18 @@ test "if the old file can't be removed, the new name stands and the line goes on
   ]
   expect game.respond("rename mint n") == said + unnamed.respond("n")
   expect file("tea") == "jam 1\n" and file("mint") == "jam 1\nnorth\n"
+}
+
+test "a rename leaves a protected file, with the moves that an update couldn't take out of it" {
+  var game = short_game()
+  _ = game.respond("a7 offer gate a7 save as tea")
+  file_details.chmod("tea.chronicle", 0o444)
+  expect game.hear("undo 4").contains("Not saved")
+  reply = game.hear("rename mint n")
+  expect file("tea") == "jam 1\na7\noffer A\ngate\na7\n" and file("mint") == "jam 1\nnorth\n"
+  expect reply.starts_with(
+    " Renamed. To come back, run with --resume mint.  The chronicle tea is still there. "
+  )
 }
 
 const nothing_follows_quit: List<Text> = [

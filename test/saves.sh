@@ -74,6 +74,15 @@ plays kept_by_help 'help, restart\nhelp rename tea\nundo 4\nsave\n' --resume jam
 holds jam-4 'jam 4\nh2\noffer E\nk4\n'
 rm jam-4.chronicle
 
+# A rename leaves a protected file, even for root, who could write it.
+printf 'jam 4\nh2\n' > locked.chronicle
+chmod 444 locked.chronicle
+printf 'rename loose undo\n' | "$PROGRAM" --resume locked > printed
+holds locked 'jam 4\nh2\n'
+holds loose 'jam 4\n'
+grep -qxF 'The chronicle locked is still there.' printed || { echo "it wasn't mentioned"; exit 1; }
+rm -f locked.chronicle loose.chronicle
+
 # A very long game is resumed and renamed in good time, and can be taken back to its start.
 {
   echo 'jam 4'
