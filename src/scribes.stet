@@ -1,5 +1,6 @@
 // Keeps one game's files in the current folder, and never replaces or removes another game's.
 import file_changes
+import file_details
 import io
 
 const name_characters = ascii_set_where(c => c is 'a'..='z' | '0'..='9' | '-')
@@ -113,6 +114,12 @@ fn Scribes.remove(edit self, name: Name) -> Bool {
   claim never uses files except [files.read, file_changes.Snapshot.remove_if_unchanged]
   claim before file_changes.Snapshot.remove_if_unchanged(expected, _) {
     expected.bytes == (old @seen).get(name)
+  }
+
+  // It never removes a file that it hasn't looked at, or that its owner may not write.
+  claim before file_changes.Snapshot.remove_if_unchanged(_, removed) {
+    last file_details.metadata(removed, _) returned found
+      and if found is some(details) { (details.mode & 0o200) != 0 }
   }
 
   path: Path = "./{name.file()}"

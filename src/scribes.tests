@@ -1,4 +1,3 @@
-import file_details
 import system { FakeDisk }
 
 with Fs, Disk, FileInfo, FileControl = FakeDisk.new()
@@ -139,6 +138,23 @@ test "an old file that couldn't be removed is still this game's" {
   Fs.denied = []
   expect scribes.rename(called("tea"), "newer") is none
   expect holds("tea.chronicle", "newer") and Fs.files.size == 1
+}
+
+test "whoever plays, a rename removes the old file just if its owner may write it" {
+  var scribes = saved_as_tea()
+  Fs.ignores_modes = each(false, true)
+  (owner, is_writable) = each((0o400, false), (0o500, false), (0o600, true), (0o700, true))
+  file_details.chmod("tea.chronicle", owner + each(0..=0o77))
+  before = file_details.metadata("tea.chronicle", follow: false)
+
+  left = scribes.rename(called("mint"), "new")
+  expect scribes.name == called("mint") and holds("mint.chronicle", "new")
+  if is_writable {
+    expect left is none and Fs.files.size == 1
+  } else {
+    expect left == called("tea") and holds("tea.chronicle", "old")
+    expect file_details.metadata("tea.chronicle", follow: false) == before
+  }
 }
 
 test "a rename to a link is refused, so it can't remove the file that the link leads to" {
