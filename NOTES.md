@@ -1,8 +1,8 @@
 # Notes
 
 ## Open questions about the spec
-- Does `rename` remove an old file that another game or an editor has changed since this game last read
-  or wrote it? Decided: no, by rule 12. The new name stands, and the old chronicle is "still there".
+- Should root's updates spare a write-protected chronicle? Decided: no, they go by what the system allows,
+  so root can write over one. Only the removal by `rename` goes by the owner's permission, whoever plays.
 
 ## Rules that must always hold
 1. Every jam can be solved, with exactly one date left for Her Majesty. No play leaves more.
@@ -92,5 +92,7 @@
 - The name is read as it is after `save as`. `rename to` lacks one, so the name `to` takes `rename to to`.
 - It's refused for a missing or bad name, then if the game has no name, then wherever `save as` would say
   "Not saved". A refusal stops the line.
-- An old file that's gone already is fine. If it can't be removed, the new name stands, the line goes on,
-  and a second paragraph says that the old chronicle is still there.
+- An old file that's gone already is fine. One stays, untouched, if its owner's write permission is off,
+  if another game or an editor has changed it since this game last read or wrote it, or if it can't be
+  removed. Then the new name stands, the line goes on, and a second paragraph says that the old chronicle
+  is still there.

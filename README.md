@@ -51,13 +51,16 @@ If a move couldn't be saved, the game tries again at your next move, and once mo
 the input ends. It tells you if that fails too. Ctrl-C, a kill or closed output ends it with no last try.
 
 `rename mint` saves as `save as mint` does, and then removes tea.chronicle, which frees that name. If
-the old file can't be removed, or another game has changed it, it stays, and you're told so.
+the old file is write-protected (as by `chmod 444`), can't be removed, or has been changed by another
+game, it stays, and you're told so.
 
 Two games on one machine take turns, even if they save at the same instant. There are limits:
 - Files are told apart by their contents alone. If another game leaves exactly the bytes that this one
   last read or wrote, or has just failed to write, this one takes the file for its own.
 - An editor, or a game on another machine that shares the folder, may not take its turn. What it
   writes in the instant before a save or a rename may be lost.
+- A file that you protect while a rename is under way may still be removed. And root's moves are saved
+  even over a protected file.
 - A chronicle can't be a symbolic link to some other place.
 - A game that's killed as it saves may leave a hidden file in the folder, which does no harm. One
   that's killed as it renames may leave the files of both names.
@@ -106,7 +109,8 @@ Proved of saved games:
 - Renaming changes nothing in the courts, your pocket or the moves to take back. A refused rename
   removes nothing, and the game keeps its name.
 - A rename asks to remove the old file only after a save under a different name has succeeded, and
-  only if the file holds what this game remembers under the old name.
+  only if the file holds what this game remembers under the old name. It looks at the file first, and
+  doesn't ask if it finds the owner's write permission off.
 
 Those proofs don't say which file is written or removed, or that its text is your game. So it's only
 tested that the right file changes, and that `--resume` gives back the game that you saved.

@@ -8,6 +8,8 @@ const name_characters = ascii_set_where(c => c is 'a'..='z' | '0'..='9' | '-')
 // A friend may read a new file, unless the player's umask says otherwise.
 const ordinary_mode = 0o666
 
+const owner_may_write = 0o200
+
 pub type Name { word: Text }
 
 pub Name is Shown {
@@ -109,7 +111,8 @@ pub fn Scribes.rename(edit self, name: Name, contents: [u8]) -> Name? {
   if former is some(stale) and stale != name and not @remove(stale) { stale } else { none }
 }
 
-// Removes a file, if it's as this game last saw it. Returns whether the name is now free.
+// Removes a file, if it's as this game last saw it and isn't protected. Returns whether the name is
+// now free.
 fn Scribes.remove(edit self, name: Name) -> Bool {
   claim never uses files except [files.read, file_changes.Snapshot.remove_if_unchanged]
   claim before file_changes.Snapshot.remove_if_unchanged(expected, _) {
@@ -123,6 +126,11 @@ fn Scribes.remove(edit self, name: Name) -> Bool {
   }
 
   path: Path = "./{name.file()}"
+
+  // The system would remove a read-only file, since it only asks whether the folder may be written.
+  metadata = file_details.metadata(path, follow: false) catch _ { return false }
+  if metadata is some(file) and (file.mode & owner_may_write) == 0 { return false }
+
   expected = file_changes.Snapshot { bytes: @seen.get(name) }
   expected.remove_if_unchanged(path) catch _ {
     // It may have been gone already, or have gone before the removal failed.
