@@ -64,6 +64,12 @@ test "a date that's meant for one camel doesn't go to another" {
   expect game.history.past.size == 0
 }
 
+test "a tile after offer is the camel who sits there, and no walk follows" {
+  var game = game_by_barley(), expected = game_by_barley()
+  (line, meaning) = each(("offer f7 n", "offer A"), ("o a date c4 n", "offer B n"))
+  expect game.respond(line) == expected.respond(meaning) and game.history == expected.history
+}
+
 test "however a camel is named, it gets the date if it's here and in reach, and nobody else does" {
   var fed = 0
   for seed in 0..40 {

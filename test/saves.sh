@@ -74,6 +74,11 @@ plays kept_by_help 'help, restart\nhelp rename tea\nundo 4\nsave\n' --resume jam
 holds jam-4 'jam 4\nh2\noffer E\nk4\n'
 rm jam-4.chronicle
 
+plays by_seat 'h2\noffer b5 k4\no a date b5\noffer h4\nundo 3\n' 4
+plays offer_and_walk 'h2 offer k4 offer\nundo 3\noffer, b5\nundo\noffer then b5\nundo 3\n' 4
+is_refused 'jam 4\nh2\noffer h4\n' 3
+rm bad.chronicle
+
 # A rename leaves a protected file, even for root, who could write it.
 printf 'jam 4\nh2\n' > locked.chronicle
 chmod 444 locked.chronicle
