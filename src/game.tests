@@ -5,7 +5,7 @@ import ./fixtures {
   at, court_in_the_road, court_that_cuts_you_off, court_with, lorries, random_move, scattered_court,
   short_journey,
 }
-import ./grid { Heading }
+import ./grid { Heading, Tile }
 import ./journey { Stage }
 import ./titles
 
@@ -70,6 +70,11 @@ test "a tile after offer is the camel who sits there, and no walk follows" {
   expect game.respond(line) == expected.respond(meaning) and game.history == expected.history
 }
 
+const ways_to_offer = [
+  "o _", "offer _ a date", "offer _ the date", "offer a date _", "offer to _", "offer to the _",
+  "offer a date to _",
+]
+
 test "however a camel is named, it gets the date if it's here and in reach, and nobody else does" {
   var fed = 0
   for seed in 0..40 {
@@ -85,9 +90,9 @@ test "however a camel is named, it gets the date if it's here and in reach, and 
       home = rng.below(3)
       name = "{titles.camel_name(home, camel).cut(' ').1 else panic("a rank comes first")}"
       letter = "{titles.camel_letter(camel)}"
-      var lines: List<Text> = ["offer to {seat.name()}", "offer a date to {seat.name()}"]
-      for form in ["o _", "offer _ a date", "offer _ the date", "offer to _", "offer a date to _"] {
-        lines += [form.replace("_", letter), form.replace("_", name)]
+      var lines = List<Text>()
+      for form in ways_to_offer {
+        for word in [letter, name, seat.name()] { lines.push(form.replace("_", word)) }
       }
 
       for line in lines {
@@ -104,6 +109,44 @@ test "however a camel is named, it gets the date if it's here and in reach, and 
   }
 
   expect fed > 0
+}
+
+test "a tile after offer is whoever sits there by then, or else a walk after the offer" {
+  var new_seats = 0, old_seats = 0
+  for seed in 0..60 {
+    var rng = random.new(seed)
+    court = scattered_court(seed)
+    start = Journey.new([Stage { court, par: 9 }])
+    var journey = copy start, moves = List<Move>()
+    for _ in 0..60 {
+      move = random_move(journey.court, edit rng)
+      _ = journey.make(move) catch _ { continue }
+      moves.push(move)
+    }
+
+    for x in 0..court.walls.width {
+      for y in 0..court.walls.height {
+        tile = Tile { x, y }
+        sitter = journey.court.camels.find(tile)
+        if sitter != court.camels.find(tile) {
+          if sitter is none { old_seats += 1 } else { new_seats += 1 }
+        }
+
+        meaning = if sitter is some(camel) {
+          "offer {titles.camel_letter(camel)}"
+        } else {
+          "offer, {tile.name()}"
+        }
+
+        var game = Game.new(start, seed, :plain), expected = Game.new(start, seed, :plain)
+        expect game.respond("{commands.spell(moves)} offer {tile.name()} restart")
+          == expected.respond("{commands.spell(moves)} {meaning} restart")
+        expect game.history == expected.history
+      }
+    }
+  }
+
+  expect new_seats > 0 and old_seats > 0
 }
 
 fn game_in_the_road() -> Game {
