@@ -3,6 +3,8 @@
 ## Open questions about the spec
 - Should root's updates spare a write-protected chronicle? Decided: no, they go by what the system allows,
   so root can write over one. Only the removal by `rename` goes by the owner's permission, whoever plays.
+- Is the last gate a seat, since Her Majesty reclines in it? Decided: no. The map gives its column no
+  letter, and `offer to` finds no camel there. So `offer` with that tile is an offer and then a walk.
 
 ## Rules that must always hold
 1. Every jam can be solved, with exactly one date left for Her Majesty. No play leaves more.
@@ -26,6 +28,7 @@
 15. The game never leaves with a command after `quit` ignored.
 16. No command after `help` on its line is carried out.
 17. A named game never leaves with a failed update, unless it tries again and reports any failure.
+18. An offer that names a camel, by letter, name or seat, never feeds another.
 
 ## Other rules
 - A camel takes a date from two tiles away in a row or a column, with the tile between free. Her
@@ -54,6 +57,9 @@
   or is refused, as it is for a name from another court.
 - A single letter right after `offer` is a camel's, except in "a date". To follow an offer with a
   one-letter command, set it apart, as in `offer, e` or `offer then e`.
+- A tile in the place of that letter, as in `offer b5`, names the camel who sits there when the offer is
+  made, and no walk follows. If none does, it's an offer that names nobody and then a walk, whereas
+  `offer to b5` is refused. `offer, b5` and `offer then b5` are always an offer and a walk.
 - Hints are free. The end of input ends the game with exit code 0.
 
 ### Saved games

@@ -32,6 +32,7 @@ several. The map is coloured on a terminal, unless NO_COLOR is set. `--colour` a
 | `n`, `s`, `e`, `w`, `nne` | take steps |
 | `offer`, `offer B` | give a date to the camel in reach, or to camel B |
 | `offer Barley`, `offer to c4` | the same, naming the camel or its tile |
+| `offer c4` | the same if a camel sits on c4, and otherwise `offer` and then a walk there |
 | `gate` | walk on to the next court, or up to Her Majesty |
 | `undo`, `undo 5`, `restart` | take back moves, or start this court again |
 | `hint` | hear what to do next, or how far to go back |
@@ -97,6 +98,8 @@ Proved of every jam that's built:
 Proved of each line, once its words have been read as commands:
 - The game only quits after every command on the line has had its turn.
 - No command after `help` is carried out.
+- An offer that names a camel, by letter, name or seat, feeds no other. Looking up whose name it is,
+  and that the camel does get the date, are only tested.
 
 Proved of saved games:
 - However a file is edited, a resumed game is one that play could reach from the start of a jam.
@@ -121,7 +124,8 @@ Also only tested:
 - That a seed repeats its jam, that the courts take 3, 4 and 5 dates, and that the later courts
   use the trick of seating a camel where it halts another's traffic. slow/many_seeds.sh wins 300 jams.
 - That a hint sends you back no farther than it must, and that one hint after another leads to the pump.
-- Reading commands, and turning them into moves and undos, including which camel an offer means.
+- Reading words as commands, and turning them into moves and undos, including which camel gets an offer
+  that names nobody.
 - That a named game's file follows each line, that a save or a rename is refused just when it should
   be, and that the first bad line of a file is the one reported.
 - That a kill, a power cut or a failing disk leaves the old file or the new one, and that two games

@@ -5,12 +5,14 @@ import ./scribes { Name }
 import ./titles
 
 // `offer_nearby` is an offer that names nobody. Who has a name or a seat depends on the court that
-// you've reached by then.
+// you've reached by then. `offer_with_tile` is an offer by seat if a camel sits there, and
+// otherwise an offer that names nobody, and then a walk.
 pub type Command =
   | move(Move)
   | offer_nearby
   | offer_by_name(Text)
   | offer_by_seat(Tile)
+  | offer_with_tile(Tile)
   | undo(Int)
   | restart
   | save
@@ -118,11 +120,12 @@ fn take_offer(edit words: Deque<Text>) -> Command {
   command
 }
 
-// Reads a camel's letter, name or seat. Without "to", a tile is a walk that follows the offer.
+// Reads a camel's letter, name or seat. Without "to", a tile may turn out to be a walk.
 fn offer_to_camel(word: Str, follows_to: Bool) -> Command? {
   if word.bytes is [letter] and letter is 'a'..='z' { return :move(:offer(Int(letter) - Int('a'))) }
   if titles.is_camel_name(word) { return :offer_by_name(word) }
-  if follows_to { :offer_by_seat(try Tile.from_name(word)) } else { none }
+  tile = try Tile.from_name(word)
+  if follows_to { :offer_by_seat(tile) } else { :offer_with_tile(tile) }
 }
 
 // Reads a heading such as "north", or a run of initials such as "nne".

@@ -14,7 +14,8 @@ test "an offer may name a camel, Her Majesty or nobody" {
   expect parse("offer e e") == moves([:offer(4), :step(:east)])
   expect parse(each("offer majesty", "offer Her Majesty a date")) == moves([:offer_to_majesty])
   expect parse(each("offer", "offer a date")) == [Command.offer_nearby]
-  expect parse("o c4") == [Command.offer_nearby, Command.move(:walk(at("c4")))]
+  expect parse("offer to c4") == [Command.offer_by_seat(at("c4"))]
+  expect parse("o c4") == [Command.offer_with_tile(at("c4"))]
 }
 
 test "the command that follows an offer isn't taken for a camel" {

@@ -124,12 +124,33 @@ fn Game.obey(edit self, command: Command, edit reply: Reply) -> Bool {
   claim @has_quit == (old @has_quit or command is :quit)
   claim if command is :help | :quit { not result }
 
+  // An offer that names a camel, by letter, name or seat, makes no move but to feed that camel.
+  claim before History.make(_, made) {
+    journey = (old @history).now
+    match command {
+      :move(move) => made == move
+      :offer_by_name(name) =>
+        made is :offer(camel) and titles.camel_called(journey.stage, name) == camel
+      :offer_by_seat(tile) => made is :offer(camel) and journey.court.camels.get(camel) == tile
+      :offer_with_tile(tile) if journey.court.camels.has(tile) =>
+        made is :offer(camel) and journey.court.camels.get(camel) == tile
+      else => true
+    }
+  }
+
   match command {
     :move(move) => return @make(move, edit reply)
     :offer_nearby => return @offer_nearby(edit reply)
     :offer_by_name(name) =>
       return @offer_to(titles.camel_called(@history.now.stage, name), edit reply)
     :offer_by_seat(tile) => return @offer_to(@history.now.court.camels.find(tile), edit reply)
+    :offer_with_tile(tile) => {
+      if @history.now.court.camels.find(tile) is some(camel) {
+        return @make(:offer(camel), edit reply)
+      }
+
+      return @offer_nearby(edit reply) and @make(:walk(tile), edit reply)
+    }
     :undo(count) => return @undo(count, edit reply)
     :restart => {
       @history.restart()

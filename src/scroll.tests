@@ -67,6 +67,7 @@ test "no other command or spelling is a move" {
     "o A",
     "offer Apricot",
     "offer her",
+    "offer c7",
     "a7 offer A",
     "to a7",
     "a07",
