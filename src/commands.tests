@@ -72,6 +72,10 @@ test "the name to takes rename to to" {
   expect parse("rename to to") == [Command.rename(Name.of("to"))]
 }
 
+test "rename as new names the game new" {
+  expect parse("rename as new") == [Command.rename(Name.of("new"))]
+}
+
 test "a rename may have no name, or a bad one" {
   expect parse("{each("rename", "rename to")}{each(",", ";", " ../tea")} n")
     == [Command.rename(none), Command.move(:step(:north))]

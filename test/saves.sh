@@ -79,6 +79,15 @@ plays offer_and_walk 'h2 offer k4 offer\nundo 3\noffer, b5\nundo\noffer then b5\
 is_refused 'jam 4\nh2\noffer h4\n' 3
 rm bad.chronicle
 
+rm ./*.chronicle
+printf 'jam 4\nh2\noffer E\n' > tea.chronicle
+plays renamed_as \
+  'rename as new\nrename as\nrename to as\nrename as to\nrename as as\nRename As Mint quit\n' \
+  --resume tea
+leaves_only mint.chronicle
+holds mint 'jam 4\nh2\noffer E\n'
+plays save_new 'undo 3\nundo 2\nsave new\n' --resume mint
+
 # A rename leaves a protected file, even for root, who could write it.
 printf 'jam 4\nh2\n' > locked.chronicle
 chmod 444 locked.chronicle
@@ -100,4 +109,4 @@ printf 'restart\nrename longer\nrename long\nundo 300007\n' |
 grep -qF 'taken up after 300,007 moves' printed || { echo "the long game wasn't resumed"; exit 1; }
 holds long 'jam 4\nnorth\n'
 grep -qF 'run with --resume longer.' printed || { echo "the long game wasn't renamed"; exit 1; }
-leaves_only long.chronicle mint.chronicle tea.chronicle
+leaves_only long.chronicle mint.chronicle
