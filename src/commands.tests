@@ -76,6 +76,22 @@ test "rename as new names the game new" {
   expect parse("rename as new") == [Command.rename(Name.of("new"))]
 }
 
+test "a name that could be read as commands never is, whichever way it's given" {
+  // Every word of up to three letters that spell steps, commands or the words before a name.
+  letters = ["", "a", "e", "g", "h", "l", "n", "o", "q", "r", "s", "t", "u", "w", "4"]
+  for first in letters[1..] {
+    for second in letters {
+      for third in letters {
+        word = "{first}{second}{third}"
+        expect parse("save as {word} look") == [Command.save_as(Name.of(word)), Command.look]
+        for start in ["rename as", "rename to"] {
+          expect parse("{start} {word} look") == [Command.rename(Name.of(word)), Command.look]
+        }
+      }
+    }
+  }
+}
+
 test "a rename may have no name, or a bad one" {
   expect parse("{each("rename", "rename to")}{each(",", ";", " ../tea")} n")
     == [Command.rename(none), Command.move(:step(:north))]
