@@ -92,10 +92,11 @@
   blank ones, or line 1 if all are blank. A bad name, or a SEED beside `--resume`, exits with 2.
 
 ### Renaming
-- `rename NAME`, or `rename to NAME`, saves as `save as NAME` does, and then removes the file of the name
-  that the game had until then, and no other. Renaming a game to its own name just saves it. Either way
-  it answers "Renamed.", is free, isn't a move, draws no map and can share a line.
-- The name is read as it is after `save as`. `rename to` lacks one, so the name `to` takes `rename to to`.
+- `rename NAME`, `rename to NAME` or `rename as NAME` saves as `save as NAME` does, and then removes the
+  file of the name that the game had until then, and no other. Renaming a game to its own name just saves
+  it. Either way it answers "Renamed.", is free, isn't a move, draws no map and can share a line.
+- The name is read as it is after `save as`, so it's never a command. `rename to` and `rename as` lack one,
+  so the names `to` and `as` need either word before them, as in `rename to as`.
 - It's refused for a missing or bad name, then if the game has no name, then wherever `save as` would say
   "Not saved". A refusal stops the line.
 - An old file that's gone already is fine. One stays, untouched, if its owner's write permission is off,

@@ -37,7 +37,7 @@ several. The map is coloured on a terminal, unless NO_COLOR is set. `--colour` a
 | `undo`, `undo 5`, `restart` | take back moves, or start this court again |
 | `hint` | hear what to do next, or how far to go back |
 | `save as tea`, `save` | save the game under that name, or under its own, which is jam-SEED if it has none |
-| `rename mint`, `rename to mint` | save it under that name, and remove the file of its old one |
+| `rename mint`, `rename to mint`, `rename as mint` | save it under that name, and remove the file of its old one |
 | `look`, `help`, `quit` | see the map, see its key, or leave |
 
 One line can hold several commands. `help` ends its line, and a line with a command after `quit` is
@@ -50,6 +50,9 @@ moves. It's a short text, of the seed and the moves, which you can pass to a fri
 write over a file that another game has made or changed. It says so, and you can save under a new name.
 If a move couldn't be saved, the game tries again at your next move, and once more when you quit or
 the input ends. It tells you if that fails too. Ctrl-C, a kill or closed output ends it with no last try.
+
+A name for `save` needs `as`. Without it the word is read as a command, so `save new` is a save and
+three steps: north, east and west.
 
 `rename mint` saves as `save as mint` does, and then removes tea.chronicle, which frees that name. If
 the old file is write-protected (as by `chmod 444`), can't be removed, or has been changed by another

@@ -89,9 +89,9 @@ fn take_save(edit words: Deque<Text>) -> Command {
   :save_as(take_name(edit words))
 }
 
-// Takes the name that follows "rename" or "rename to".
+// Takes the name that follows "rename", "rename to" or "rename as".
 fn take_rename(edit words: Deque<Text>) -> Command {
-  if words.first() == "to" { _ = words.pop_front() }
+  if words.first() is some("to" | "as") { _ = words.pop_front() }
   :rename(take_name(edit words))
 }
 

@@ -58,18 +58,20 @@ test "a save may have no name, or a bad one" {
   expect parse("save quit") == [Command.save, Command.quit]
   expect parse(each("save as ../tea n", "save as, n"))
     == [Command.save_as(none), Command.move(:step(:north))]
+  expect parse("save new") == [Command.save] + parse("n e w")
   expect parse("save tea") fails UnknownWord { word: "tea" }
 }
 
-test "the word after rename, or rename to, is always the name" {
-  word = each("Tea", "quit", "rename", "save", "as", "the", "then", "date", "a", "c4", "nne")
+test "the word after rename, rename to or rename as is the name" {
+  word = each("Tea", "quit", "rename", "save", "the", "then", "date", "a", "c4", "nne")
   expect Name.of(word) is not none
-  expect parse("{each("rename", "Rename To")} {word} date quit")
+  expect parse("{each("rename", "Rename To", "Rename As")} {word} date quit")
     == [Command.rename(Name.of(word)), Command.quit]
 }
 
-test "the name to takes rename to to" {
-  expect parse("rename to to") == [Command.rename(Name.of("to"))]
+test "the names to and as need one of those words before them" {
+  word = each("to", "as")
+  expect parse("rename {each("to", "as")} {word}") == [Command.rename(Name.of(word))]
 }
 
 test "rename as new names the game new" {
@@ -93,7 +95,7 @@ test "a name that could be read as commands never is, whichever way it's given" 
 }
 
 test "a rename may have no name, or a bad one" {
-  expect parse("{each("rename", "rename to")}{each(",", ";", " ../tea")} n")
+  expect parse("{each("rename", "rename to", "rename as")}{each(",", ";", " ../tea")} n")
     == [Command.rename(none), Command.move(:step(:north))]
 }
 
