@@ -111,12 +111,13 @@ Proved of saved games:
 - A save asks to write only where there's no file, or where the file holds what this game remembers
   reading or writing under that name. A save that fails leaves the game's name as it was.
 - Whether you quit or the input ends, a named game that remembers a failed update tries one more save,
-  and has something to say exactly if that fails. That it remembers just when it should is only tested.
+  and has something to say exactly if that fails. That it remembers just when it should, and that those
+  words are printed, are only tested.
 - Renaming changes nothing in the courts, your pocket or the moves to take back. A refused rename
   removes nothing, and the game keeps its name.
 - A rename asks to remove the old file only after a save under a different name has succeeded, and
-  only if the file holds what this game remembers under the old name. It looks at the file first, and
-  doesn't ask if it finds the owner's write permission off.
+  only if the file holds what this game remembers under the old name. It checks the file's mode first,
+  and leaves one whose owner's write permission is off.
 
 Those proofs don't say which file is written or removed, or that its text is your game. So it's only
 tested that the right file changes, and that `--resume` gives back the game that you saved.

@@ -1,5 +1,8 @@
 # Reviews
 
+Points 1, 6, 8 and 9 below have since been mended, and so has `rename as` in point 3. The owner has kept
+the behavior in the rest.
+
 ## 2027-01-07, of efa675c: no bug found
 
 Tried through the built game:

@@ -83,6 +83,9 @@ pub fn Game.respond(edit self, line: Str) -> List<Text> {
     last Game.leave returned words and result.ends_with(words)
   }
 
+  // A line that doesn't quit makes no last try.
+  claim @has_quit or Game.leave never called
+
   // No command after help is carried out.
   claim before Game.obey(_, _, _) { Game.obey(command: Command.help) never called }
 

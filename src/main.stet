@@ -60,8 +60,9 @@ fn main() -> u8 {
   claim before Game.new(start, _, _) { start.is_fair() }
   claim before Game.resume(history, _, _, _) { history.now.is_fair() }
 
-  // However play ends, a failed update gets its last try.
+  // However play ends, a failed update gets its last try, and no line is played after that.
   claim Game.respond never called or Game.leave called
+  claim before Game.respond(_, _) { Game.leave never called }
 
   options = cli.read<Options>("majesty") catch e { return cli.report(e) }
   paint = choose_paint(options)
