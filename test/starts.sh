@@ -14,3 +14,9 @@ story "A chronicle with a bad line isn't resumed, or changed"
 has_bad_line 'jam 4\nh2\n\noffer majesty\nhint\n' 4
 has_bad_line 'jam 4\nh2\nundo\n' 3
 has_bad_line 'jam 4\nh2\noffer h4\n' 3
+has_bad_line '\nh2\n' 2
+
+story "Colour can be asked for, but not together with --plain"
+plays colour 'quit\n' 10 --colour
+refuses_to_start 2 '--colour and --plain contradict each other' 4 --colour --plain
+leaves_only
