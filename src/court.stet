@@ -1,5 +1,5 @@
 // One court of the jam: where everyone is, and how camels and traffic move.
-part chronicle, model
+part lurches, model
 
 import ./grid { Heading, Steps, Tile, distance }
 
@@ -248,12 +248,12 @@ fn Court.roll(edit self, queue: Int) -> Lurch? {
 fn Court.settle(edit self) -> List<Lurch> {
   claim @you == old @you and @camels == old @camels and traffic_only_advanced(old self, self)
   claim spares_camels(old self, self) and is_spared(@you, old self, self)
-  claim is_at_rest(self) and is_chronicle(old self, result, self)
+  claim is_at_rest(self) and is_true_record(old self, result, self)
   claim self == settled(old self)
 
   var lurches = List<Lurch>()
   while @queues.find_where(queue => @is_free(queue.ahead())) is some(loose) {
-    invariant is_chronicle(old self, lurches, self)
+    invariant is_true_record(old self, lurches, self)
     invariant settled(self) == settled(old self)
     decreases slack(self)
 
@@ -344,8 +344,8 @@ pub fn Court.tempt(edit self, camel: Int) -> List<Lurch> {
   if @roll(camel) is some(lurch) { lurches.push(lurch) }
   spec rolled = self
   later = @settle()
-  prove is_chronicle(seated, [], seated)
-  proof chronicles_join(seated, lurches, rolled, later, self)
+  prove is_true_record(seated, [], seated)
+  proof records_join(seated, lurches, rolled, later, self)
   lurches + later
 }
 

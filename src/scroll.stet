@@ -17,7 +17,7 @@ pub table Flaw | message: LogLine {
 
 pub data BadLine { number: Int, flaw: Flaw }
 
-fn heading(seed: Int) -> Text { "jam {seed}" }
+fn seed_line(seed: Int) -> Text { "jam {seed}" }
 
 fn spell(deed: Deed) -> Text {
   match deed {
@@ -27,14 +27,14 @@ fn spell(deed: Deed) -> Text {
 }
 
 pub fn write(seed: Int, deeds: [Deed]) -> Text {
-  var text = "{heading(seed)}\n"
+  var text = "{seed_line(seed)}\n"
   for deed in deeds { text.add("{spell(deed)}\n") }
   text
 }
 
 fn read_seed(line: Str) -> Int? {
   seed = try (try line.cut(' ').1).to_int()
-  if line.equals_no_case_ascii(heading(seed)) { seed } else { none }
+  if line.equals_no_case_ascii(seed_line(seed)) { seed } else { none }
 }
 
 // Of all the ways to type a move, a scroll takes only the one that it's written in.

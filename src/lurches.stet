@@ -31,26 +31,26 @@ spec fn is_true_lurch(before: Court, lurch: Lurch, after: Court) -> Bool {
 }
 
 // Whether these lurches, in this order, are all that happened between two courts.
-pub spec fn is_chronicle(before: Court, lurches: [Lurch], after: Court) -> Bool {
+pub spec fn is_true_record(before: Court, lurches: [Lurch], after: Court) -> Bool {
   last = lurches.last() else return after == before
   any between: Court {
-    is_chronicle(before, lurches[..lurches.size - 1], between)
+    is_true_record(before, lurches[..lurches.size - 1], between)
       and is_true_lurch(between, last, after)
   }
 }
 
-proof fn chronicles_join(a: Court, first: [Lurch], b: Court, second: [Lurch], c: Court) {
-  require is_chronicle(a, first, b), is_chronicle(b, second, c)
-  claim is_chronicle(a, first + second, c)
+proof fn records_join(a: Court, first: [Lurch], b: Court, second: [Lurch], c: Court) {
+  require is_true_record(a, first, b), is_true_record(b, second, c)
+  claim is_true_record(a, first + second, c)
 
   if second.last() is some(last) {
     rest = second[..second.size - 1]
     prove every between: Court {
-      if is_chronicle(b, rest, between) and is_true_lurch(between, last, c) {
-        is_chronicle(a, first + second, c)
+      if is_true_record(b, rest, between) and is_true_lurch(between, last, c) {
+        is_true_record(a, first + second, c)
       }
     } by {
-      chronicles_join(a, first, b, rest, between)
+      records_join(a, first, b, rest, between)
     }
   }
 }
@@ -70,7 +70,7 @@ pub spec fn camel_on(court: Court, camel: Int, tile: Tile) -> Court {
 pub spec fn is_step(before: Court, lurches: [Lurch], after: Court) -> Bool {
   distance(before.you, after.you) == 1
     and is_vacant(before, after.you)
-    and is_chronicle(you_on(before, after.you), lurches, after)
+    and is_true_record(you_on(before, after.you), lurches, after)
 }
 
 // Whether this camel stepped up to you from two tiles away, and then just these lurches happened.
@@ -81,7 +81,7 @@ pub spec fn is_offer(before: Court, camel: Int, lurches: [Lurch], after: Court) 
     and distance(seat, landing) == 1
     and distance(landing, before.you) == 1
     and is_vacant(before, landing)
-    and is_chronicle(camel_on(before, camel, landing), lurches, after)
+    and is_true_record(camel_on(before, camel, landing), lurches, after)
 }
 
 spec fn is_walk_of(steps: Int, before: Court, lurches: [Lurch], after: Court) -> Bool {
