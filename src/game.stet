@@ -2,40 +2,32 @@
 import printf
 import unicode
 import unicode/wrapping
+import ./chronicle { Chronicle, OldFile }
 import ./commands { Command }
 import ./court { Lurch }
 import ./herald { Herald }
 import ./hints
-import ./history { Deed, History }
+import ./history { History }
 import ./journey { Journey, Move }
 import ./mosaic { Paint }
 import ./narrator
 import ./scribes { Name, Scribes }
-import ./scroll
 import ./titles
 
 const page_width = 79.0
 
 pub type Game {
-  seed: Int,
   history: History,
   paint: Paint,
   herald: Herald,
-  scribes: Scribes,
-  has_failed_update: Bool = false,  // and nothing has been saved since
+  chronicle: Chronicle,
   pub readonly has_quit: Bool = false,
 }
   // No command changes the jam.
   claim every method { @history.now.stages == (old @history).now.stages }
 
-// The answer to one line, so far. `dust` is the lurches to show on the map. If the game has a name,
-// `earlier_deeds` is its moves when the line began, or at the line's latest save.
-type Reply {
-  lines: List<Text> = [],
-  needs_map: Bool = false,
-  dust: List<Lurch> = [],
-  earlier_deeds: List<Deed> = [],
-}
+// The answer to one line, so far. `dust` is the lurches to show on the map.
+type Reply { lines: List<Text> = [], needs_map: Bool = false, dust: List<Lurch> = [] }
 
 // The lines of a paragraph, after a blank one.
 pub fn paragraph(text: Str) -> List<Text> {
@@ -56,7 +48,8 @@ pub fn Game.new(start: Journey, seed: Int, paint: Paint) -> Game {
 }
 
 pub fn Game.resume(take history: History, seed: Int, paint: Paint, take scribes: Scribes) -> Game {
-  Game { seed, history, paint, herald: Herald.new(seed), scribes }
+  chronicle = Chronicle.new(seed, scribes, history.deeds)
+  Game { history, paint, herald: Herald.new(seed), chronicle }
 }
 
 // The court's name and map, and the state of your pocket.
@@ -99,27 +92,32 @@ pub fn Game.respond(edit self, line: Str) -> List<Text> {
   }
 
   var reply = Reply { needs_map: wanted.is_empty() }
-  if @scribes.name is not none { reply.earlier_deeds = @history.deeds }
-  for command in wanted {
+  for done, command in wanted {
+    invariant Game.obey.calls.size == done and @has_quit == old @has_quit
+
     if not @obey(command, edit reply) { break }
   }
 
+  if @has_quit { return reply.lines }
   if reply.needs_map { reply.lines.append(@view(reply.dust)) }
-
-  // If you're leaving, only the last try at an update is reported.
-  complaint = if @history.deeds != reply.earlier_deeds { @update_file() } else { [] }
-  reply.lines + if @has_quit { @leave() } else { complaint }
+  @chronicle.update(@history.deeds) catch unsaved { reply.say(narrator.not_saved(unsaved)) }
+  reply.lines
 }
 
-// Ends the game, and tries a failed update once more. It speaks only if that fails too.
+// Ends the game, and closes its chronicle. It speaks only if the last try at an update fails.
 pub fn Game.leave(edit self) -> List<Text> {
   claim @has_quit
-  claim Scribes.save.calls.size
-    == if old @has_failed_update and (old @scribes).name is not none { 1 } else { 0 }
-  claim result.is_empty() == Scribes.save never failed _
+  claim never uses files except [Chronicle.close]
+  claim Chronicle.close.calls.size == 1
+  claim before Chronicle.close(chronicle, deeds) {
+    chronicle == old @chronicle and deeds == (old @history).deeds
+  }
+
+  claim result.is_empty() == Chronicle.close never failed _
 
   @has_quit = true
-  if @has_failed_update { @update_file() } else { [] }
+  @chronicle.close(@history.deeds) catch unsaved { return paragraph(narrator.not_saved(unsaved)) }
+  []
 }
 
 // Returns whether to go on with the rest of the line.
@@ -161,9 +159,9 @@ fn Game.obey(edit self, command: Command, edit reply: Reply) -> Bool {
       reply.dust.clear()
       reply.needs_map = true
     }
-    :save => return @save(@scribes.name else Name.for_seed(@seed), edit reply)
-    :save_as(name) => return @save(name, edit reply)
-    :rename(name) => return @rename(name, edit reply)
+    :save => return @save(@chronicle.name_or_default(), :keep, edit reply)
+    :save_as(name) => return @save(name, :keep, edit reply)
+    :rename(name) => return @save(name, :remove, edit reply)
     :look => reply.needs_map = true
     :hint => reply.say(narrator.whisper(hints.advise(@history)))
     :help => {
@@ -171,9 +169,8 @@ fn Game.obey(edit self, command: Command, edit reply: Reply) -> Bool {
       return false
     }
     :quit => {
-      @has_quit = true
       reply.say("You take your leave. Behind you, someone tries the horn again.")
-      reply.needs_map = false
+      reply.lines.append(@leave())
     }
   }
 
@@ -274,66 +271,35 @@ fn Game.undo(edit self, count: Int, edit reply: Reply) -> Bool {
   true
 }
 
-fn Game.save(edit self, wanted: Name?, edit reply: Reply) -> Bool {
-  name = wanted else {
-    reply.say(narrator.bad_name)
-    return false
-  }
-
-  @write_file(name) catch reason {
-    reply.say(narrator.not_saved(name, reason))
-    return false
-  }
-
-  reply.earlier_deeds = @history.deeds
-  reply.say(narrator.saved(name))
-  true
-}
-
-fn Game.rename(edit self, wanted: Name?, edit reply: Reply) -> Bool {
+// Answers `save`, `save as` or `rename`.
+fn Game.save(edit self, wanted: Name?, old_file: OldFile, edit reply: Reply) -> Bool {
   // The courts, your pocket and the moves to take back stay as they were.
   claim @history == old @history
 
+  // A rename only touches files by `Scribes.rename`, and a plain save never calls that.
+  claim never uses files except [Scribes.save, Scribes.rename]
+  claim Scribes.rename.calls.size == if old_file is :remove { Scribes.save.calls.size } else { 0 }
+
   // A refusal removes nothing, and the game keeps its name.
-  claim never uses files except [Scribes.rename]
   claim result or Scribes.remove never called
-  claim @scribes.name == if result { wanted } else { (old @scribes).name }
+  claim @chronicle.name() == if result { wanted } else { (old @chronicle).name() }
 
   name = wanted else {
     reply.say(narrator.bad_name)
     return false
   }
 
-  if @scribes.name is none {
+  if old_file is :remove and @chronicle.name() is none {
     reply.say(narrator.no_name_yet)
     return false
   }
 
-  left_behind = @scribes.rename(name, scroll.write(@seed, @history.deeds)) catch reason {
-    reply.say(narrator.not_saved(name, reason))
+  left_behind = @chronicle.save(name, @history.deeds, old_file) catch unsaved {
+    reply.say(narrator.not_saved(unsaved))
     return false
   }
 
-  @has_failed_update = false
-  reply.earlier_deeds = @history.deeds
-  reply.say(narrator.renamed(name))
+  reply.say(if old_file is :remove { narrator.renamed(name) } else { narrator.saved(name) })
   if left_behind is some(former) { reply.say(narrator.still_there(former)) }
   true
-}
-
-// Writes the game's file, if it has a name. It speaks only if that fails.
-fn Game.update_file(edit self) -> List<Text> {
-  name = @scribes.name else return []
-  @write_file(name) catch reason {
-    @has_failed_update = true
-    return paragraph(narrator.not_saved(name, reason))
-  }
-
-  []
-}
-
-// Fails with NotSaved.
-fn Game.write_file(edit self, name: Name) {
-  @scribes.save(name, scroll.write(@seed, @history.deeds))
-  @has_failed_update = false
 }

@@ -7,6 +7,7 @@ import ./fixtures {
 }
 import ./grid { Heading, Tile }
 import ./journey { Stage }
+import ./scroll
 import ./titles
 
 with Fs, Disk, FileInfo, FileControl = FakeDisk.new()
@@ -428,7 +429,7 @@ test "a game with no name can't be renamed, but a bad name is refused first" {
     ("", "A name is a letter, then up to 29 letters, digits or hyphens."),
   )
   expect game.respond("rename {name}, n") == ["", refusal] and game.history.past.is_empty()
-  expect game.scribes.name is none and file("tea") == "jam 1\n" and Fs.files.size == 1
+  expect game.chronicle.name() is none and file("tea") == "jam 1\n" and Fs.files.size == 1
 }
 
 test "a rename is refused as save as is, and then removes nothing and keeps the name" {
@@ -545,7 +546,7 @@ test "after every line, a named game's file holds that very game" (lines: List<L
   var game = short_game()
   for words in lines {
     _ = game.respond(typed(words))
-    if game.scribes.name is some(name) {
+    if game.chronicle.name() is some(name) {
       expect scroll.read(Fs.files[name.file()]).replay(short_journey()) == game.history
     } else {
       expect Fs.files.is_empty()
@@ -584,7 +585,7 @@ test "however its saves have fared, a named game leaves whole in its file, or sa
   is_disk_full = each(false, true)
   fill_disk(is_disk_full)
   reply = game.respond(each("quit", "restart quit"))
-  name = game.scribes.name else panic("it was saved")
+  name = game.chronicle.name() else panic("it was saved")
   is_whole = scroll.read(Fs.files[name.file()]).replay(short_journey()) == game.history
   warnings = reply.count(line => line.starts_with("Not saved"))
   if not is_disk_full { expect is_whole and warnings == 0 }

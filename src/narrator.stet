@@ -1,10 +1,11 @@
 // The game's plain speech: its opening and ending, its help, and why a move can't be made.
+import ./chronicle { Unsaved }
 import ./commands
 import ./court { Obstacle }
 import ./grid { Heading }
 import ./hints { Advice }
 import ./journey { Journey, Refusal }
-import ./scribes { Name, NotSaved }
+import ./scribes { Name }
 import ./titles
 import ./walking { walk_toward }
 
@@ -141,8 +142,9 @@ pub fn renamed(name: Name) -> Text { "Renamed. To come back, run with --resume {
 
 pub fn still_there(name: Name) -> Text { "The chronicle {name} is still there." }
 
-pub fn not_saved(name: Name, reason: NotSaved) -> Text {
-  match reason {
+pub fn not_saved(unsaved: Unsaved) -> Text {
+  name = unsaved.name
+  match unsaved.reason {
     :another_chronicle => "Not saved: {name} holds another chronicle. Try save as, with a new name."
     :could_not_write => "Not saved: the scribes could not write {name}."
   }
