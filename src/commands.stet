@@ -1,18 +1,13 @@
 // Reads a line of commands.
 import ./grid { Heading, Tile }
 import ./journey { Move }
+import ./offers { Offer }
 import ./scribes { Name }
 import ./titles
 
-// `offer_nearby` is an offer that names nobody. Who has a name or a seat depends on the court that
-// you've reached by then. `offer_with_tile` is an offer by seat if a camel sits there, and
-// otherwise an offer that names nobody, and then a walk.
 pub type Command =
   | move(Move)
-  | offer_nearby
-  | offer_by_name(Text)
-  | offer_by_seat(Tile)
-  | offer_with_tile(Tile)
+  | offer(Offer)
   | undo(Int)
   | restart
   | save
@@ -111,7 +106,7 @@ fn take_offer(edit words: Deque<Text>) -> Command {
     return offer
   }
 
-  var command = Command.offer_nearby
+  var command = Command.offer(:to_nearby)
   while words.first() is some("her" | "majesty") {
     _ = words.pop_front()
     command = :move(:offer_to_majesty)
@@ -123,9 +118,9 @@ fn take_offer(edit words: Deque<Text>) -> Command {
 // Reads a camel's letter, name or seat. Without "to", a tile may turn out to be a walk.
 fn offer_to_camel(word: Str, follows_to: Bool) -> Command? {
   if word.bytes is [letter] and letter is 'a'..='z' { return :move(:offer(Int(letter) - Int('a'))) }
-  if titles.is_camel_name(word) { return :offer_by_name(word) }
+  if titles.is_camel_name(word) { return :offer(:to_name(word)) }
   tile = try Tile.from_name(word)
-  if follows_to { :offer_by_seat(tile) } else { :offer_with_tile(tile) }
+  :offer(if follows_to { :to_seat_only(tile) } else { :to_seat_or_walk(tile) })
 }
 
 // Reads a heading such as "north", or a run of initials such as "nne".

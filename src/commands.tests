@@ -10,16 +10,17 @@ test "steps and walks" {
 
 test "an offer may name a camel, Her Majesty or nobody" {
   expect parse(each("offer A", "o a", "offer a date to a")) == moves([:offer(0)])
-  expect parse("offer a date to Apricot") == [Command.offer_by_name("apricot")]
+  expect parse("offer a date to Apricot") == [Command.offer(:to_name("apricot"))]
   expect parse("offer e e") == moves([:offer(4), :step(:east)])
   expect parse(each("offer majesty", "offer Her Majesty a date")) == moves([:offer_to_majesty])
-  expect parse(each("offer", "offer a date")) == [Command.offer_nearby]
-  expect parse("offer to c4") == [Command.offer_by_seat(at("c4"))]
-  expect parse("o c4") == [Command.offer_with_tile(at("c4"))]
+  expect parse(each("offer", "offer a date")) == [Command.offer(:to_nearby)]
+  expect parse("offer to c4") == [Command.offer(:to_seat_only(at("c4")))]
+  expect parse("o c4") == [Command.offer(:to_seat_or_walk(at("c4")))]
 }
 
 test "the command that follows an offer isn't taken for a camel" {
-  expect parse(each("offer then e", "offer, e")) == [Command.offer_nearby] + moves([:step(:east)])
+  expect parse(each("offer then e", "offer, e"))
+    == [Command.offer(:to_nearby)] + moves([:step(:east)])
 }
 
 test "two commands that are set apart mean just what they would on two lines" {

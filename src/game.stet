@@ -11,6 +11,7 @@ import ./history { History }
 import ./journey { Journey, Move }
 import ./mosaic { Paint }
 import ./narrator
+import ./offers { Offer }
 import ./scribes { Name, Scribes }
 import ./titles
 
@@ -130,10 +131,11 @@ fn Game.obey(edit self, command: Command, edit reply: Reply) -> Bool {
     journey = (old @history).now
     match command {
       :move(move) => made == move
-      :offer_by_name(name) =>
+      :offer(:to_name(name)) =>
         made is :offer(camel) and titles.camel_called(journey.stage, name) == camel
-      :offer_by_seat(tile) => made is :offer(camel) and journey.court.camels.get(camel) == tile
-      :offer_with_tile(tile) if journey.court.camels.has(tile) =>
+      :offer(:to_seat_only(tile)) =>
+        made is :offer(camel) and journey.court.camels.get(camel) == tile
+      :offer(:to_seat_or_walk(tile)) if journey.court.camels.has(tile) =>
         made is :offer(camel) and journey.court.camels.get(camel) == tile
       else => true
     }
@@ -141,17 +143,7 @@ fn Game.obey(edit self, command: Command, edit reply: Reply) -> Bool {
 
   match command {
     :move(move) => return @make(move, edit reply)
-    :offer_nearby => return @offer_nearby(edit reply)
-    :offer_by_name(name) =>
-      return @offer_to(titles.camel_called(@history.now.stage, name), edit reply)
-    :offer_by_seat(tile) => return @offer_to(@history.now.court.camels.find(tile), edit reply)
-    :offer_with_tile(tile) => {
-      if @history.now.court.camels.find(tile) is some(camel) {
-        return @make(:offer(camel), edit reply)
-      }
-
-      return @offer_nearby(edit reply) and @make(:walk(tile), edit reply)
-    }
+    :offer(offer) => return @offer(offer, edit reply)
     :undo(count) => return @undo(count, edit reply)
     :restart => {
       @history.restart()
@@ -232,22 +224,17 @@ fn Game.make(edit self, move: Move, edit reply: Reply) -> Bool {
   not is_cut_off
 }
 
-fn Game.offer_to(edit self, named: Int?, edit reply: Reply) -> Bool {
-  if named is some(camel) { return @make(:offer(camel), edit reply) }
-  reply.say(narrator.no_such_camel)
-  false
-}
+fn Game.offer(edit self, offer: Offer, edit reply: Reply) -> Bool {
+  moves = offer.moves(@history.now) catch reason {
+    reply.say(narrator.no_taker(reason))
+    return false
+  }
 
-fn Game.offer_nearby(edit self, edit reply: Reply) -> Bool {
-  journey = @history.now
-  if journey.is_beside_majesty() { return @make(:offer_to_majesty, edit reply) }
+  for move in moves {
+    if not @make(move, edit reply) { return false }
+  }
 
-  camels = List
-    .filled_by(journey.court.camels.size, camel => camel)
-    .filter(camel => journey.court.landing(camel) is not none)
-  if camels is [camel] { return @make(:offer(camel), edit reply) }
-  reply.say(narrator.ask_which(camels))
-  false
+  true
 }
 
 fn Game.undo(edit self, count: Int, edit reply: Reply) -> Bool {

@@ -5,6 +5,7 @@ import ./court { Obstacle }
 import ./grid { Heading }
 import ./hints { Advice }
 import ./journey { Journey, Refusal }
+import ./offers { NoTaker }
 import ./scribes { Name }
 import ./titles
 import ./walking { walk_toward }
@@ -93,7 +94,7 @@ fn where_to_stand(journey: Journey, camel: Int) -> Text {
 
 pub const nothing_follows_quit = "Nothing can follow quit. To keep the game, try save quit."
 
-pub const no_such_camel = "No such camel holds court here."
+const no_such_camel = "No such camel holds court here."
 
 pub fn explain(journey: Journey, refusal: Refusal) -> Text {
   match refusal {
@@ -111,13 +112,12 @@ pub fn explain(journey: Journey, refusal: Refusal) -> Text {
   }
 }
 
-// For an offer that names nobody, when these camels are in reach, and they aren't exactly one.
-pub fn ask_which(camels: [Int]) -> Text {
-  if camels.is_empty() {
-    return "No camel is two tiles from you, with a free tile between. Name one, as in offer A, to hear where to stand."
+pub fn no_taker(reason: NoTaker) -> Text {
+  match reason {
+    :no_such_camel => no_such_camel
+    :none_in_reach => "No camel is two tiles from you, with a free tile between. Name one, as in offer A, to hear where to stand."
+    :several_in_reach(camels) => "More than one neck is stretched toward you. Type {camels.map(camel => "offer {titles.camel_letter(camel)}").join(" or ")}."
   }
-
-  "More than one neck is stretched toward you. Type {camels.map(camel => "offer {titles.camel_letter(camel)}").join(" or ")}."
 }
 
 pub fn whisper(advice: Advice) -> Text {
