@@ -1,5 +1,4 @@
 // Answers each line that the player types with lines to print.
-import printf
 import unicode
 import unicode/wrapping
 import ./chronicle { Chronicle, OldFile }
@@ -40,6 +39,18 @@ fn Reply.say(edit self, text: Str) {
   claim @lines == old @lines + paragraph(text)
 
   @lines.append(paragraph(text))
+}
+
+// Says why a command is refused, and returns false, which ends the line.
+fn Reply.refuse(edit self, reason: Str) -> Bool {
+  @say(reason)
+  false
+}
+
+// Asks for the map without its dust, since the lurches so far are no longer this court's.
+fn Reply.show_fresh_map(edit self) {
+  @dust.clear()
+  @needs_map = true
 }
 
 pub fn Game.new(start: Journey, seed: Int, paint: Paint) -> Game {
@@ -84,8 +95,7 @@ pub fn Game.respond(edit self, line: Str) -> List<Text> {
   claim before Game.obey(_, _, _) { Game.obey(command: Command.help) never called }
 
   wanted = commands.parse(line) catch unknown {
-    word = printf.replace_control_chars(unknown.word.first_bytes(30))
-    return paragraph("Nobody here knows the word \"{word}\". Try help.")
+    return paragraph(narrator.unknown_word(unknown.word))
   }
 
   if wanted.find(:quit) is some(at) and at < wanted.size - 1 {
@@ -121,7 +131,7 @@ pub fn Game.leave(edit self) -> List<Text> {
   []
 }
 
-// Returns whether to go on with the rest of the line.
+// Hands a command on. This and the functions below return whether to go on with the line.
 fn Game.obey(edit self, command: Command, edit reply: Reply) -> Bool {
   claim @has_quit == (old @has_quit or command is :quit)
   claim if command is :help | :quit { not result }
@@ -142,31 +152,18 @@ fn Game.obey(edit self, command: Command, edit reply: Reply) -> Bool {
   }
 
   match command {
-    :move(move) => return @make(move, edit reply)
-    :offer(offer) => return @offer(offer, edit reply)
-    :undo(count) => return @undo(count, edit reply)
-    :restart => {
-      @history.restart()
-      reply.say("The court is as you found it, and so is your pocket.")
-      reply.dust.clear()
-      reply.needs_map = true
-    }
-    :save => return @save(@chronicle.name_or_default(), :keep, edit reply)
-    :save_as(name) => return @save(name, :keep, edit reply)
-    :rename(name) => return @save(name, :remove, edit reply)
-    :look => reply.needs_map = true
-    :hint => reply.say(narrator.whisper(hints.advise(@history)))
-    :help => {
-      for line in "\n{narrator.help}".lines() { reply.lines.push(line) }
-      return false
-    }
-    :quit => {
-      reply.say("You take your leave. Behind you, someone tries the horn again.")
-      reply.lines.append(@leave())
-    }
+    :move(move) => @make(move, edit reply)
+    :offer(offer) => @offer(offer, edit reply)
+    :undo(count) => @undo(count, edit reply)
+    :restart => @restart(edit reply)
+    :save => @save(@chronicle.name_or_default(), :keep, edit reply)
+    :save_as(name) => @save(name, :keep, edit reply)
+    :rename(name) => @save(name, :remove, edit reply)
+    :look => look(edit reply)
+    :hint => @hint(edit reply)
+    :help => help(edit reply)
+    :quit => @quit(edit reply)
   }
-
-  not @has_quit
 }
 
 fn Game.make(edit self, move: Move, edit reply: Reply) -> Bool {
@@ -187,16 +184,13 @@ fn Game.make(edit self, move: Move, edit reply: Reply) -> Bool {
 
   before = copy @history.now
   lurches = @history.make(move) catch refusal {
-    reply.say(narrator.explain(@history.now, refusal))
-    return false
+    return reply.refuse(narrator.explain(@history.now, refusal))
   }
 
   journey = @history.now
   if move is :offer(camel) {
     reply.say(@herald.announce_offer(before.stage, camel))
-    if lurches.is_empty() {
-      reply.say("No wheel turns. The chroniclers lay down their pens.")
-    }
+    if lurches.is_empty() { reply.say(narrator.nothing_rolled) }
   }
 
   for index, lurch in lurches { reply.say(@herald.proclaim(before, lurch, index == 0)) }
@@ -204,7 +198,7 @@ fn Game.make(edit self, move: Move, edit reply: Reply) -> Bool {
   reply.dust.append(lurches)
 
   if journey.stage != before.stage {
-    reply.say("You pass through the gate. The walls are closer here.")
+    reply.say(narrator.through_the_gate)
     reply.dust.clear()
   }
 
@@ -220,16 +214,12 @@ fn Game.make(edit self, move: Move, edit reply: Reply) -> Bool {
     :step(_) | :offer(_) | :offer_to_majesty => false
   }
 
-  if is_cut_off { reply.say("The traffic has cut you off.") }
+  if is_cut_off { reply.say(narrator.cut_off) }
   not is_cut_off
 }
 
 fn Game.offer(edit self, offer: Offer, edit reply: Reply) -> Bool {
-  moves = offer.moves(@history.now) catch reason {
-    reply.say(narrator.no_taker(reason))
-    return false
-  }
-
+  moves = offer.moves(@history.now) catch reason { return reply.refuse(narrator.no_taker(reason)) }
   for move in moves {
     if not @make(move, edit reply) { return false }
   }
@@ -239,22 +229,18 @@ fn Game.offer(edit self, offer: Offer, edit reply: Reply) -> Bool {
 
 fn Game.undo(edit self, count: Int, edit reply: Reply) -> Bool {
   if not @history.undo(count) {
-    made = @history.past.size
-    reply.say(
-      if made == 0 {
-        "There's nothing to take back."
-      } else if count < 1 {
-        "Time goes back by one move or more."
-      } else {
-        "You have made only {made.with_noun("move", "moves")}."
-      }
-    )
-    return false
+    return reply.refuse(narrator.not_undone(count, @history.past.size))
   }
 
-  reply.say("By decree, {count.with_noun("move is", "moves are")} struck from the chronicles.")
-  reply.dust.clear()
-  reply.needs_map = true
+  reply.say(narrator.undone(count))
+  reply.show_fresh_map()
+  true
+}
+
+fn Game.restart(edit self, edit reply: Reply) -> Bool {
+  @history.restart()
+  reply.say(narrator.restarted)
+  reply.show_fresh_map()
   true
 }
 
@@ -271,22 +257,34 @@ fn Game.save(edit self, wanted: Name?, old_file: OldFile, edit reply: Reply) -> 
   claim result or Scribes.remove never called
   claim @chronicle.name() == if result { wanted } else { (old @chronicle).name() }
 
-  name = wanted else {
-    reply.say(narrator.bad_name)
-    return false
-  }
-
-  if old_file is :remove and @chronicle.name() is none {
-    reply.say(narrator.no_name_yet)
-    return false
-  }
-
+  name = wanted else return reply.refuse(narrator.bad_name)
+  if old_file is :remove and @chronicle.name() is none { return reply.refuse(narrator.no_name_yet) }
   left_behind = @chronicle.save(name, @history.deeds, old_file) catch unsaved {
-    reply.say(narrator.not_saved(unsaved))
-    return false
+    return reply.refuse(narrator.not_saved(unsaved))
   }
 
   reply.say(if old_file is :remove { narrator.renamed(name) } else { narrator.saved(name) })
   if left_behind is some(former) { reply.say(narrator.still_there(former)) }
   true
+}
+
+fn look(edit reply: Reply) -> Bool {
+  reply.needs_map = true
+  true
+}
+
+fn Game.hint(self, edit reply: Reply) -> Bool {
+  reply.say(narrator.whisper(hints.advise(@history)))
+  true
+}
+
+fn help(edit reply: Reply) -> Bool {
+  for line in "\n{narrator.help}".lines() { reply.lines.push(line) }
+  false
+}
+
+fn Game.quit(edit self, edit reply: Reply) -> Bool {
+  reply.say(narrator.farewell)
+  reply.lines.append(@leave())
+  false
 }

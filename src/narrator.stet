@@ -1,4 +1,5 @@
-// The game's plain speech: its opening and ending, its help, and why a move can't be made.
+// All of the game's plain speech: its opening and ending, its help, and its answer to each command.
+import printf
 import ./chronicle { Unsaved }
 import ./commands
 import ./court { Obstacle }
@@ -92,7 +93,31 @@ fn where_to_stand(journey: Journey, camel: Int) -> Text {
   "You could tempt it from {stands.join(" or ")}."
 }
 
+pub fn unknown_word(word: Str) -> Text {
+  "Nobody here knows the word \"{printf.replace_control_chars(word.first_bytes(30))}\". Try help."
+}
+
 pub const nothing_follows_quit = "Nothing can follow quit. To keep the game, try save quit."
+
+pub const farewell = "You take your leave. Behind you, someone tries the horn again."
+
+pub const nothing_rolled = "No wheel turns. The chroniclers lay down their pens."
+
+pub const through_the_gate = "You pass through the gate. The walls are closer here."
+
+pub const cut_off = "The traffic has cut you off."
+
+pub const restarted = "The court is as you found it, and so is your pocket."
+
+pub fn undone(count: Int) -> Text {
+  "By decree, {count.with_noun("move is", "moves are")} struck from the chronicles."
+}
+
+pub fn not_undone(count: Int, moves_made: Int) -> Text {
+  if moves_made == 0 { return "There's nothing to take back." }
+  if count < 1 { return "Time goes back by one move or more." }
+  "You have made only {moves_made.with_noun("move", "moves")}."
+}
 
 const no_such_camel = "No such camel holds court here."
 
