@@ -75,10 +75,6 @@ test "the names to and as need one of those words before them" {
   expect parse("rename {each("to", "as")} {word}") == [Command.rename(Name.of(word))]
 }
 
-test "rename as new names the game new" {
-  expect parse("rename as new") == [Command.rename(Name.of("new"))]
-}
-
 test "a name that could be read as commands never is, whichever way it's given" {
   // Every word of up to three letters that spell steps, commands or the words before a name.
   letters = ["", "a", "e", "g", "h", "l", "n", "o", "q", "r", "s", "t", "u", "w", "4"]

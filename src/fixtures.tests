@@ -1,4 +1,4 @@
-// Courts for the tests to play in.
+// Courts for the tests to play in, and ways through them.
 import random
 import ./court { Court, Queue, Walls }
 import ./grid { Heading, Tile }
@@ -73,3 +73,13 @@ pub fn short_journey() -> Journey {
   stage = Stage { court: court_with([lorries("c6", :south, 6)]), par: 1 }
   Journey.new([stage, stage])
 }
+
+// These are for either court of the short journey, from its entrance.
+pub const clear_the_way: List<Move> = [:walk(at("a7")), :offer(0)]
+pub const through_a_court = clear_the_way + [Move.to_gate]
+pub const waste_a_date = clear_the_way + [Move.walk(at("b5")), Move.offer(0)]
+pub const wastefully_through_a_court = waste_a_date + [Move.to_gate]
+
+// These are from its start.
+pub const to_the_pump = through_a_court + through_a_court
+pub const to_victory = to_the_pump + [Move.offer_to_majesty]

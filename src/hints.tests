@@ -1,16 +1,17 @@
 import random
-import ./fixtures { at, court_with, lorries, short_journey }
+import ./fixtures {
+  clear_the_way, court_with, lorries, short_journey, waste_a_date, wastefully_through_a_court,
+}
 import ./grid { Heading }
 import ./journey { Stage }
 
 test "a hint goes as far as the next offer" {
-  expect advise(History.new(short_journey())) == Advice.play([:walk(at("a7")), :offer(0)])
+  expect advise(History.new(short_journey())) == Advice.play(clear_the_way)
 }
 
 test "after a wasted date, a hint says how far to go back" {
   var history = History.new(short_journey())
-  moves: List<Move> = [:walk(at("a7")), :offer(0), :walk(at("b5")), :offer(0), :step(:north)]
-  for move in moves { _ = history.make(move) }
+  for move in waste_a_date + [Move.step(:north)] { _ = history.make(move) }
   expect advise(history) == Advice.undo(2)
 }
 
@@ -25,8 +26,7 @@ test "if the very first move spoiled the jam, a hint goes all the way back" {
 
 test "a hint goes back past a restart and a gate, to a date that was wasted in an earlier court" {
   var history = History.new(short_journey())
-  moves: List<Move> = [:walk(at("a7")), :offer(0), :walk(at("b5")), :offer(0), :to_gate]
-  for move in moves { _ = history.make(move) }
+  for move in wastefully_through_a_court { _ = history.make(move) }
   history.restart()
   expect advise(history) == Advice.undo(3)
 }

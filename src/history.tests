@@ -1,10 +1,8 @@
-import ./fixtures { at, short_journey }
-
-const through_a_court: List<Move> = [:walk(at("a7")), :offer(0), :to_gate]
+import ./fixtures { at, short_journey, through_a_court, to_victory, wastefully_through_a_court }
 
 test "undo goes back through the victory, the gates and every date" {
   var history = History.new(short_journey()), seen = List<History>()
-  for move in through_a_court + through_a_court + [Move.offer_to_majesty] {
+  for move in to_victory {
     seen.push(history)
     _ = history.make(move)
   }
@@ -36,8 +34,7 @@ test "a restart goes back to this court's entrance, and can be taken back" {
 
 test "a restart gives back this court's dates, but not one that was wasted in an earlier court" {
   var history = History.new(short_journey())
-  wasteful: List<Move> = [:walk(at("a7")), :offer(0), :walk(at("b5")), :offer(0), :to_gate]
-  for move in wasteful + through_a_court { _ = history.make(move) }
+  for move in wastefully_through_a_court + through_a_court { _ = history.make(move) }
   expect history.now.dates == 0
 
   for _ in 0..each(1, 2) { history.restart() }
@@ -50,7 +47,7 @@ test "a restart before any move changes nothing, and one after the victory empti
   history.restart()
   expect history.now == short_journey()
 
-  for move in through_a_court + through_a_court + [Move.offer_to_majesty] { _ = history.make(move) }
+  for move in to_victory { _ = history.make(move) }
   history.restart()
   expect history.now.stage == 1 and history.now.dates == 2 and not history.now.has_fuel
 }

@@ -1,4 +1,4 @@
-import ./fixtures { at, short_journey }
+import ./fixtures { short_journey, to_the_pump, to_victory }
 
 test "a jam has three ever tighter courts, and leaves one date for Her Majesty" {
   set_time_limit(120s)
@@ -27,14 +27,12 @@ test "a seed always gives the same jam, and another seed gives another" {
 }
 
 test "the check rejects moves that stop short, are refused or leave dates over" {
-  one_court: List<Move> = [:walk(at("a7")), :offer(0), :to_gate]
-  to_the_pump = one_court + one_court
-  expect is_solution(short_journey(), to_the_pump + [Move.offer_to_majesty])
+  expect is_solution(short_journey(), to_victory)
   expect not is_solution(short_journey(), to_the_pump)
   expect not is_solution(short_journey(), to_the_pump + [Move.offer(0), Move.offer_to_majesty])
 
   generous = Journey.new(short_journey().stages.map(stage => Stage { ..stage, par: 2 }))
-  expect not is_solution(generous, to_the_pump + [Move.offer_to_majesty])
+  expect not is_solution(generous, to_victory)
 }
 
 test "seeds that take over 60 attempts still get courts of full difficulty" {

@@ -1,17 +1,15 @@
-import ./fixtures { at, court_with, lorries, short_journey }
+import ./fixtures { at, clear_the_way, court_with, lorries, short_journey, through_a_court }
 
 fn Journey.make_all(edit self, moves: [Move]) {
   for move in moves { _ = @make(move) }
 }
 
-fn Journey.pass_court(edit self) { @make_all([:walk(at("a7")), :offer(0), :to_gate]) }
-
 test "the courts lead to Her Majesty, who takes the last date" {
   var journey = short_journey()
   expect journey.dates == 3 and journey.allowance() == 1
-  journey.pass_court()
+  journey.make_all(through_a_court)
   expect journey.stage == 1 and journey.court.you == at("a4") and journey.allowance() == 1
-  journey.pass_court()
+  journey.make_all(through_a_court)
   expect journey.is_beside_majesty() and journey.dates == 1 and not journey.has_fuel
   expect journey.make(each(Move.step(:east), Move.to_gate)) fails Refusal.blocked_by_majesty
   _ = journey.make(:offer_to_majesty)
@@ -21,7 +19,7 @@ test "the courts lead to Her Majesty, who takes the last date" {
 
 test "a step through the gate enters the next court, and Her Majesty isn't in the first" {
   var journey = short_journey()
-  journey.make_all([:walk(at("a7")), :offer(0), :walk(at("g4"))])
+  journey.make_all(clear_the_way + [Move.walk(at("g4"))])
   expect journey.make(:offer_to_majesty) fails Refusal.far_from_majesty
   _ = journey.make(:step(:east))
   expect journey.stage == 1
