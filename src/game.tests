@@ -1,62 +1,56 @@
 import file_details
 import random
 import system { FakeDisk }
-import ./fixtures {
-  at, court_in_the_road, court_that_cuts_you_off, court_with, lorries, random_move, scattered_court,
-  short_journey,
+import ./fixtures { at, court_in_the_road, court_with, lorries, random_move, scattered_court }
+import ./game_helpers {
+  Word, file, fill_disk, game_in, game_in_the_road, game_of, hear, put_file, resumed, short_game,
+  short_game_saved_as, typed,
 }
 import ./grid { Heading, Tile }
 import ./journey { Stage }
-import ./scroll
 import ./titles
 
 with Fs, Disk, FileInfo, FileControl = FakeDisk.new()
 
-fn short_game() -> Game { Game.new(short_journey(), 1, :plain) }
-
-// The reply as one line, so that it doesn't matter where it was wrapped.
-fn Game.hear(edit self, line: Str) -> Text { @respond(line).join(" ") }
-
 test "a game from the first court to the pump, and back a move" {
   var game = short_game()
-  expect game.hear("")
+  expect hear(edit game, "")
     .ends_with("a4 with 3 dates: 1 for this court, 1 for later, 1 for Her Majesty.")
-  expect game.hear("hint").ends_with("\"a7 offer A\".")
-  offered = game.hear("a7 offer")
+  expect hear(edit game, "hint").ends_with("\"a7 offer A\".")
+  offered = hear(edit game, "a7 offer")
   expect offered.contains("Baron Apricot, Keeper of the Left Lane")
     and offered.contains("one whole length south")
-  expect game.hear("gate").contains("Court 2 of 2")
-  expect game.hear("sss o a pump").ends_with("1 date. Her Majesty is waiting for your offer.")
-  expect game.hear("e").contains("Her Majesty blocks the pump")
-  expect game.hear("offer").contains("THE END")
-  expect game.hear("w").contains("already full")
-  expect game.hear("undo").ends_with("waiting for your offer.")
+  expect hear(edit game, "gate").contains("Court 2 of 2")
+  expect hear(edit game, "sss o a pump").ends_with("1 date. Her Majesty is waiting for your offer.")
+  expect hear(edit game, "e").contains("Her Majesty blocks the pump")
+  expect hear(edit game, "offer").contains("THE END")
+  expect hear(edit game, "w").contains("already full")
+  expect hear(edit game, "undo").ends_with("waiting for your offer.")
 }
 
 test "a refusal says what to do instead, and drops the rest of the line" {
   var game = short_game()
-  expect game.hear("offer a n").ends_with("You could tempt it from a7.")
-  expect game.hear("offer n").contains("No such camel")
-  expect game.hear("offer, north").contains("No camel is two tiles from you")
-  expect game.hear("gate n").ends_with("no way through to g4.")
-  expect game.hear("n dance").contains("\"dance\"")
+  expect hear(edit game, "offer a n").ends_with("You could tempt it from a7.")
+  expect hear(edit game, "offer n").contains("No such camel")
+  expect hear(edit game, "offer, north").contains("No camel is two tiles from you")
+  expect hear(edit game, "gate n").ends_with("no way through to g4.")
+  expect hear(edit game, "n dance").contains("\"dance\"")
   expect game.history.past.is_empty()
-  expect game.hear("eee n").contains("no squeezing between the lorries")
-  expect game.hear("undo 2").ends_with("only 1 move.")
-  expect game.hear("undo 0").ends_with("one move or more.")
+  expect hear(edit game, "eee n").contains("no squeezing between the lorries")
+  expect hear(edit game, "undo 2").ends_with("only 1 move.")
+  expect hear(edit game, "undo 0").ends_with("one move or more.")
 }
 
 test "an offer between two camels has to name one" {
   court = court_with([lorries("c3", :south, 3), lorries("b6", :west, 3)])
-  var game = Game.new(Journey.new([Stage { court, par: 0 }]), 1, :plain)
-  expect game.hear("offer").ends_with("Type offer A or offer B.")
-  expect game.hear("offer b").ends_with("0 dates, too few to satisfy Her Majesty. Try undo.")
+  var game = game_in(court, par: 0)
+  expect hear(edit game, "offer").ends_with("Type offer A or offer B.")
+  expect hear(edit game, "offer b").ends_with("0 dates, too few to satisfy Her Majesty. Try undo.")
 }
 
 // Dame Barley, who is camel B, is in reach at c4. Baron Apricot is far off, at f7.
 fn game_by_barley() -> Game {
-  stage = Stage { court: court_with([lorries("e7", :east, 2), lorries("c3", :south, 3)]), par: 1 }
-  Game.new(Journey.new([stage, stage, stage]), 1, :plain)
+  game_in(court_with([lorries("e7", :east, 2), lorries("c3", :south, 3)]), par: 1, courts: 3)
 }
 
 test "a date that's meant for one camel doesn't go to another" {
@@ -83,7 +77,7 @@ test "however a camel is named, it gets the date if it's here and in reach, and 
     stage = seed % 3
     stages = List.filled(stage, Stage { court: court_with([]), par: 0 })
       + [Stage { court: scattered_court(seed), par: 1 }]
-    var start = Game.new(Journey.new(stages), seed, :plain)
+    var start = game_of(stages, seed)
     _ = start.respond("gate ".repeat(stage))
     court = copy start.history.now.court
 
@@ -117,8 +111,8 @@ test "a tile after offer is whoever sits there by then, or else a walk after the
   for seed in 0..60 {
     var rng = random.new(seed)
     court = scattered_court(seed)
-    start = Journey.new([Stage { court, par: 9 }])
-    var journey = copy start, moves = List<Move>()
+    start = game_in(court, par: 9, seed: seed)
+    var journey = copy start.history.now, moves = List<Move>()
     for _ in 0..60 {
       move = random_move(journey.court, edit rng)
       _ = journey.make(move) catch _ { continue }
@@ -139,7 +133,7 @@ test "a tile after offer is whoever sits there by then, or else a walk after the
           "offer, {tile.name()}"
         }
 
-        var game = Game.new(start, seed, :plain), expected = Game.new(start, seed, :plain)
+        var game = copy start, expected = copy start
         expect game.respond("{commands.spell(moves)} offer {tile.name()} restart")
           == expected.respond("{commands.spell(moves)} {meaning} restart")
         expect game.history == expected.history
@@ -150,19 +144,14 @@ test "a tile after offer is whoever sits there by then, or else a walk after the
   expect new_seats > 0 and old_seats > 0
 }
 
-fn game_in_the_road() -> Game {
-  stage = Stage { court: court_that_cuts_you_off(), par: 0 }
-  Game.new(Journey.new([stage, stage]), 1, :plain)
-}
-
 test "a walk that traffic cuts off ends the line" {
   var game = game_in_the_road()
-  expect game.hear("a2 n").contains("cut you off") and game.history.now.court.you == at("b5")
+  expect hear(edit game, "a2 n").contains("cut you off") and game.history.now.court.you == at("b5")
 }
 
 test "traffic that you free on your way out is proclaimed too" {
   var game = game_in_the_road()
-  reply = game.hear("gate")
+  reply = hear(edit game, "gate")
   expect reply.contains("Empire of Baron Apricot") and reply.contains("Empire of Dame Barley")
   expect reply.contains("Court 2 of 2")
 }
@@ -170,8 +159,8 @@ test "traffic that you free on your way out is proclaimed too" {
 test "you aren't sent to tempt a camel across a tile that traffic will take as you leave it" {
   seated = court_with([lorries("d6", :north, 2), lorries("c3", :south, 3)])
   court = seated.with_you_at(at("c5")).without_camel(1)
-  var game = Game.new(Journey.new([Stage { court, par: 1 }]), 1, :plain)
-  expect not game.hear("offer a").contains("b5")
+  var game = game_in(court, par: 1)
+  expect not hear(edit game, "offer a").contains("b5")
 }
 
 test "you're told to tempt a camel from just the tiles where a walk and an offer would feed it" {
@@ -197,15 +186,14 @@ test "you're told to tempt a camel from just the tiles where a walk and an offer
 }
 
 test "neither the gate nor Her Majesty is taken for a wall" {
-  stage = Stage { court: court_with([lorries("d4", :east, 3)]), par: 1 }
-  var game = Game.new(Journey.new([stage, stage]), 1, :plain)
+  var game = game_in(court_with([lorries("d4", :east, 3)]), par: 1, courts: 2)
   (line, words) = each(
     ("e2 offer", "and is turned back at the gate"),
     ("h4", "That's the gate."),
     ("gate e2 offer", "and dips its lamps before Her Majesty"),
     ("gate h4", "Her Majesty blocks the pump."),
   )
-  expect game.hear(line).contains(words)
+  expect hear(edit game, line).contains(words)
 }
 
 test "each roll gets one proclamation, in order, with its queue, its distance and its obstacle" {
@@ -213,7 +201,7 @@ test "each roll gets one proclamation, in order, with its queue, its distance an
   for seed in 0..2000 {
     var rng = random.new(seed)
     court = if seed % 2 == 0 { scattered_court(seed) } else { court_in_the_road(seed) }
-    var game = Game.new(Journey.new([Stage { court, par: 99 }]), seed, :plain)
+    var game = game_in(court, par: 99, seed: seed)
     for _ in 0..200 {
       move = random_move(game.history.now.court, edit rng)
       var after = copy game.history.now
@@ -223,7 +211,7 @@ test "each roll gets one proclamation, in order, with its queue, its distance an
         continue
       }
 
-      heard = game.hear(commands.spell([move]))
+      heard = hear(edit game, commands.spell([move]))
         .split_text("  ")
         .filter(text => text.contains("Taxi Dominion"))
         .map(text => "{text}")
@@ -253,8 +241,6 @@ test "each roll gets one proclamation, in order, with its queue, its distance an
   expect chains > 0 and endings_heard.all(count => count > 0)
 }
 
-fn file(name: Str) -> Text? { "{(try Fs.files.get("{name}.chronicle")).utf8_lossy()}" }
-
 test "a save is free, draws no map and can share a line" {
   var game = short_game()
   _ = game.respond("a7 offer")
@@ -263,14 +249,13 @@ test "a save is free, draws no map and can share a line" {
   expect game.respond("save") == ["", "Saved. To come back, run with --resume jam-1."]
   expect game.history == before and file("jam-1") == "jam 1\na7\noffer A\n"
 
-  expect game.hear("undo save as Tea quit").contains("--resume tea.") and game.has_quit
+  expect hear(edit game, "undo save as Tea quit").contains("--resume tea.") and game.has_quit
   expect file("tea") == "jam 1\na7\n" and file("jam-1") == "jam 1\na7\noffer A\n"
 }
 
 test "a refused save stops its line, and leaves the game's name as it was" {
-  var game = short_game()
-  _ = game.respond("save as mine")
-  Fs.files["tea.chronicle"] = copy "jam 1\n".bytes
+  var game = short_game_saved_as("mine")
+  put_file("tea", "jam 1\n")
   Fs.denied = ["secret.chronicle"]
   (name, refusal) = each(
     ("tea", "Not saved: tea holds another chronicle. Try save as, with a new name."),
@@ -279,12 +264,11 @@ test "a refused save stops its line, and leaves the game's name as it was" {
     ("", "A name is a letter, then up to 29 letters, digits or hyphens."),
   )
   expect game.respond("save as {name}, n") == ["", refusal] and game.history.past.is_empty()
-  expect game.hear("save").ends_with("--resume mine.")
+  expect hear(edit game, "save").ends_with("--resume mine.")
 }
 
 test "once a game has a name, each line that changes its moves silently updates its file" {
-  var game = short_game(), unnamed = short_game()
-  _ = game.respond("save as tea")
+  var game = short_game_saved_as("tea"), unnamed = short_game()
   for (line, moves) in [
     ("a7 o gate", "a7\noffer A\ngate\n"),
     ("undo 2", "a7\n"),
@@ -298,7 +282,7 @@ test "once a game has a name, each line that changes its moves silently updates 
 
 test "a walk that traffic cut off is saved as it was asked for" {
   var game = game_in_the_road()
-  expect game.hear("save a2").contains("cut you off") and file("jam-1") == "jam 1\na2\n"
+  expect hear(edit game, "save a2").contains("cut you off") and file("jam-1") == "jam 1\na2\n"
 }
 
 test "a new name leaves the old file behind, and moves after a save on its line are kept" {
@@ -311,9 +295,8 @@ test "a new name leaves the old file behind, and moves after a save on its line 
 }
 
 test "a failed update ends the reply, the moves stand, and the next change tries again" {
-  var game = short_game(), unnamed = short_game()
-  _ = game.respond("save as tea")
-  Fs.free_bytes = 0
+  var game = short_game_saved_as("tea"), unnamed = short_game()
+  fill_disk(true)
   expect game.respond("a7")
     == unnamed.respond("a7") + ["", "Not saved: the scribes could not write tea."]
   expect file("tea") == "jam 1\n"
@@ -322,30 +305,24 @@ test "a failed update ends the reply, the moves stand, and the next change tries
   line = each("", "look", "hint", "w", "n undo", "n dance")
   expect game.respond(line) == unnamed.respond(line)
 
-  Fs.free_bytes = 1_000_000
+  fill_disk(false)
   expect game.respond("offer") == unnamed.respond("offer")
   expect file("tea") == "jam 1\na7\noffer A\n"
 }
 
 test "an update leaves a file that someone else has changed" {
-  var game = short_game()
-  _ = game.respond("save as tea")
-  Fs.files["tea.chronicle"] = copy "jam 1\n\n".bytes
-  expect game.hear("n quit")
+  var game = short_game_saved_as("tea")
+  put_file("tea", "jam 1\n\n")
+  expect hear(edit game, "n quit")
     .ends_with("horn again.  Not saved: tea holds another chronicle. Try save as, with a new name.")
   expect file("tea") == "jam 1\n\n"
 }
 
-fn fill_disk(is_full: Bool) {
-  Fs.free_bytes = if is_full { 0 } else { 1_000_000 }
-}
-
 // Its update has failed, and the disk has room again.
 fn game_with_failed_update() -> Game {
-  var game = short_game()
-  _ = game.respond("save as tea")
+  var game = short_game_saved_as("tea")
   fill_disk(true)
-  expect game.hear("a7").contains("Not saved")
+  expect hear(edit game, "a7").contains("Not saved")
   fill_disk(false)
   game
 }
@@ -362,22 +339,21 @@ test "leaving writes nothing once an update, a save or a rename has succeeded" {
   var game = game_with_failed_update()
   _ = game.respond(each("offer", "save", "save as mint", "rename mint", "rename tea"))
   Fs.files.clear()
-  expect not game.hear("quit").contains("Not saved") and Fs.files.is_empty()
+  expect not hear(edit game, "quit").contains("Not saved") and Fs.files.is_empty()
 }
 
 test "a refused save isn't tried again on leaving" {
   var game = short_game()
   _ = game.respond(each("n", "n save"))
   fill_disk(true)
-  expect game.hear("save").contains("Not saved")
+  expect hear(edit game, "save").contains("Not saved")
   fill_disk(false)
   Fs.files.clear()
   expect game.leave().is_empty() and Fs.files.is_empty()
 }
 
 test "an update that fails on the line that quits gets its second try too" {
-  var game = short_game(), unnamed = short_game()
-  _ = game.respond("save as tea")
+  var game = short_game_saved_as("tea"), unnamed = short_game()
   Fs.failing_changes = [0]
   expect game.respond("a7 quit") == unnamed.respond("a7 quit")
   expect Fs.failing_changes.is_empty() and file("tea") == "jam 1\na7\n"
@@ -385,7 +361,7 @@ test "an update that fails on the line that quits gets its second try too" {
 
 test "the last try doesn't write over another game's file" {
   var game = game_with_failed_update()
-  Fs.files["tea.chronicle"] = copy "jam 2\n".bytes
+  put_file("tea", "jam 2\n")
   expect game.leave()
     == ["", "Not saved: tea holds another chronicle. Try save as, with a new name."]
   expect file("tea") == "jam 2\n"
@@ -421,7 +397,7 @@ test "the moves on either side of a rename are kept" {
 
 test "a game with no name can't be renamed, but a bad name is refused first" {
   var game = short_game()
-  Fs.files["tea.chronicle"] = copy "jam 1\n".bytes
+  put_file("tea", "jam 1\n")
   (name, refusal) = each(
     ("mint", "This game has no name yet. Try save as."),
     ("tea", "This game has no name yet. Try save as."),
@@ -433,9 +409,8 @@ test "a game with no name can't be renamed, but a bad name is refused first" {
 }
 
 test "a rename is refused as save as is, and then removes nothing and keeps the name" {
-  var game = short_game()
-  _ = game.respond("save as mine")
-  Fs.files["tea.chronicle"] = copy "jam 1\n".bytes
+  var game = short_game_saved_as("mine")
+  put_file("tea", "jam 1\n")
   Fs.denied = ["secret.chronicle"]
   files = copy Fs.files
   name = each("tea", "secret", "4x", "")
@@ -447,15 +422,13 @@ test "a rename is refused as save as is, and then removes nothing and keeps the 
 }
 
 test "an old file that's gone already isn't mentioned" {
-  var game = short_game()
-  _ = game.respond("save as tea")
+  var game = short_game_saved_as("tea")
   Fs.files.clear()
   expect game.respond("rename mint") == ["", "Renamed. To come back, run with --resume mint."]
 }
 
 test "if the old file can't be removed, the new name stands and the line goes on" {
-  var game = short_game(), unnamed = short_game()
-  _ = game.respond("save as tea")
+  var game = short_game_saved_as("tea"), unnamed = short_game()
   Fs.denied = ["tea.chronicle"]
   said: List<Text> = [
     "",
@@ -471,8 +444,8 @@ test "a rename leaves a protected file, with the moves that an update couldn't t
   var game = short_game()
   _ = game.respond("a7 offer gate a7 save as tea")
   file_details.chmod("tea.chronicle", 0o444)
-  expect game.hear("undo 4").contains("Not saved")
-  reply = game.hear("rename mint n")
+  expect hear(edit game, "undo 4").contains("Not saved")
+  reply = hear(edit game, "rename mint n")
   expect file("tea") == "jam 1\na7\noffer A\ngate\na7\n" and file("mint") == "jam 1\nnorth\n"
   expect reply.starts_with(
     " Renamed. To come back, run with --resume mint.  The chronicle tea is still there. "
@@ -489,7 +462,7 @@ test "a line with a command after quit does nothing at all" {
   line = each("quit and save", "a7 save q, look", "help quit save", "quit quit", "q; save as")
   expect game.respond(line) == nothing_follows_quit
   expect not game.has_quit and game.history.past.is_empty() and Fs.files.is_empty()
-  expect game.hear("{line}, dance").contains("\"dance\"")
+  expect hear(edit game, "{line}, dance").contains("\"dance\"")
 }
 
 test "padding may follow quit, and a game's name is never a command" {
@@ -504,30 +477,6 @@ test "help ends its line" {
     == expected.respond("a7 help")
   expect not game.has_quit and game.history.past.size == 1 and Fs.files.is_empty()
 }
-
-table Word  | text: Str {
-  north     | "n"
-  south     | "sss"
-  east      | "e"
-  stand     | "a7"
-  far       | "z99"
-  offer     | "offer"
-  offer_a   | "offer a"
-  offer_z   | "offer z"
-  majesty   | "offer majesty"
-  gate      | "gate"
-  undo      | "undo"
-  undo_some | "undo 3"
-  restart   | "restart"
-  help      | "help"
-  hint      | "hint"
-  save      | "save"
-  save_as   | "save as tea"
-  rename    | "rename mint"
-  rename_to | "rename to tea"
-}
-
-fn typed(words: [Word]) -> Text { words.map(word => word.text).join(" ") }
 
 test "every line gets an answer that fits the page, and all can be taken back" (
   lines: List<List<Word>>,
@@ -547,7 +496,7 @@ test "after every line, a named game's file holds that very game" (lines: List<L
   for words in lines {
     _ = game.respond(typed(words))
     if game.chronicle.name() is some(name) {
-      expect scroll.read(Fs.files[name.file()]).replay(short_journey()) == game.history
+      expect resumed(name) == game.history
     } else {
       expect Fs.files.is_empty()
     }
@@ -586,7 +535,7 @@ test "however its saves have fared, a named game leaves whole in its file, or sa
   fill_disk(is_disk_full)
   reply = game.respond(each("quit", "restart quit"))
   name = game.chronicle.name() else panic("it was saved")
-  is_whole = scroll.read(Fs.files[name.file()]).replay(short_journey()) == game.history
+  is_whole = resumed(name) == game.history
   warnings = reply.count(line => line.starts_with("Not saved"))
   if not is_disk_full { expect is_whole and warnings == 0 }
   if not is_whole {
