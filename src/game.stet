@@ -17,10 +17,10 @@ import ./titles
 const page_width = 79.0
 
 pub type Game {
-  history: History,
+  pub readonly history: History,
   paint: Paint,
   herald: Herald,
-  chronicle: Chronicle,
+  pub readonly chronicle: Chronicle,
   pub readonly has_quit: Bool = false,
 }
   // No command changes the jam.
