@@ -95,5 +95,3 @@
   has no name yet, or `save as` would say "Not saved".
 - An old file that's gone already is fine. If one has to stay, the new name stands, the line goes on,
   and a second paragraph says that the old chronicle is still there.
-- Only a rename goes by the owner's write permission whoever plays. Saves and updates go by what the
-  system allows.
